@@ -1,0 +1,105 @@
+// Carton numbers, spans of them, and sets that are stored as spans.
+import bytes { Bytes }
+
+// Eighteen digits hold a whole SSCC, the standard shipping container code, and fit in an Int.
+const max_serial = 999_999_999_999_999_999
+
+pub type Serial = Int where 0 <= it <= max_serial
+
+// Where a span starts or stops, which may be just past the highest number.
+pub type Bound = Int where 0 <= it <= max_serial + 1
+
+// The numbers from `first` up to but not including `end`.
+pub data Span { first: Bound, end: Bound } where first <= end
+
+pub fn Span.size(self) -> Int { @end - @first }
+pub fn Span.is_empty(self) -> Bool { @first == @end }
+pub fn Span.has(self, number: Int) -> Bool { @first <= number < @end }
+
+// People write a span with its last number, as in 100-199.
+pub fn Span.label(self) -> Text {
+  if @size() == 1 { "{@first}" } else { "{@first}-{@end - 1}" }
+}
+
+// The spans are in order and don't overlap, but they may touch.
+pub type SpanSet { pub readonly spans: List<Span> }
+  claim every span in @spans { span.first < span.end }
+  claim every i in 1..@spans.size { @spans[i - 1].end <= @spans[i].first }
+
+pub SpanSet is Bytes
+
+pub fn SpanSet.new() -> SpanSet { SpanSet { spans: [] } }
+
+pub spec fn SpanSet.holds(self, number: Int) -> Bool {
+  any span in @spans { span.first <= number < span.end }
+}
+
+// Returns the span that has `number`, or else the nearest one above it.
+pub fn SpanSet.span_from(self, number: Int) -> Span? {
+  claim (result is none) == every span in @spans { span.end <= number }
+  claim if result is some(found) {
+    @spans.has(found) and number < found.end and every span in @spans {
+      span.end <= number or span == found or found.end <= span.first
+    }
+  }
+
+  @spans.get(@spans.partition_point(span => span.end <= number))
+}
+
+pub fn SpanSet.has(self, number: Int) -> Bool {
+  claim result == @holds(number)
+
+  @span_from(number) is some(span) and span.has(number)
+}
+
+// Adds a span above all the others. It stays apart from one that it touches.
+pub fn SpanSet.push(edit self, added: Span) {
+  proved require added.first < added.end, every span in @spans { span.end <= added.first }
+  claim @spans == old @spans + [added]
+
+  @spans.push(added)
+}
+
+// Adds numbers that come in any order, and joins the spans that then touch.
+pub fn SpanSet.add_all(edit self, numbers: [Serial]) {
+  claim every n: Serial { @holds(n) == ((old self).holds(n) or numbers.has(n)) }
+
+  var spans = @spans + numbers.map(number => Span { first: number, end: number + 1 })
+  spans.sort_by(span => span.first)
+  self = joined(spans)
+}
+
+fn joined(spans: [Span]) -> SpanSet {
+  proved require every span in spans { span.first < span.end }
+  proved require every i in 1..spans.size { spans[i - 1].first <= spans[i].first }
+  claim every n: Int {
+    result.holds(n) == any span in spans { span.first <= n < span.end }
+  }
+
+  var set = SpanSet.new()
+  for at, span in spans {
+    invariant if set.spans.last() is some(top) { at > 0 and top.first <= spans[at - 1].first }
+    invariant every n: Int {
+      set.holds(n) == any done in spans[..at] { done.first <= n < done.end }
+    }
+
+    set.join(span)
+  }
+
+  set
+}
+
+fn SpanSet.join(edit self, added: Span) {
+  proved require added.first < added.end
+  proved require if @spans.last() is some(top) { top.first <= added.first }
+  claim @spans.last() is some(top) and top.first <= added.first
+  claim every n: Int {
+    @holds(n) == ((old self).holds(n) or added.first <= n < added.end)
+  }
+
+  if @spans.last() is some(top) and added.first <= top.end {
+    @spans[@spans.size - 1] = Span { first: top.first, end: max(top.end, added.end) }
+  } else {
+    @spans.push(added)
+  }
+}

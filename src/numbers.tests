@@ -1,0 +1,21 @@
+test "numbers that touch are joined, whatever their order" {
+  var set = SpanSet.new()
+  set.add_all([7, 3, 1, 3, max_serial])
+  set.add_all([2])
+  expect set.spans.map(span => span.label()).join(" ") == "1-3 7 999999999999999999"
+}
+
+test "a pushed span stays apart from its neighbor" {
+  var set = SpanSet.new()
+  set.push(Span { first: 1, end: 4 })
+  set.push(Span { first: 4, end: 6 })
+  expect set.span_from(0) == Span { first: 1, end: 4 }
+  expect set.span_from(4) == Span { first: 4, end: 6 }
+  expect set.span_from(6) is none
+}
+
+test "a set has just the numbers that were added" (batches: List<List<u8>>) {
+  var set = SpanSet.new()
+  for batch in batches { set.add_all(batch.map(number => Serial(number))) }
+  for n in 0..=255 { expect set.has(n) == batches.any(batch => batch.has(u8(n))) }
+}
