@@ -1,0 +1,93 @@
+// One range that a customer has supplied. It's used from the bottom up:
+//
+//     numbers.first      settled        next        numbers.end
+//          |     spent      |  reserved  |    fresh     |
+//
+// `settled` never goes down, which is why no number comes back. Dock scans don't move either mark.
+import bytes { Bytes }
+import ./numbers { Bound, Serial, Span, SpanSet }
+
+pub type Range {
+  pub readonly numbers: Span,
+  pub readonly settled: Bound,
+  pub readonly next: Bound,
+  pub readonly abandoned: SpanSet,  // It has a span of its own for each crash.
+  pub readonly scanned: SpanSet,
+}
+  claim @numbers.first <= @settled <= @next <= @numbers.end
+  claim every span in @abandoned.spans { span.end <= @settled }
+
+  // What's spent stays spent.
+  claim every method { @numbers == old @numbers and @settled >= old @settled }
+
+  // No scan is forgotten.
+  claim every method {
+    every n: Serial {
+      if (old @scanned).holds(n) { @scanned.holds(n) }
+    }
+  }
+
+pub Range is Bytes
+
+pub fn Range.new(span: Span) -> Range {
+  Range {
+    numbers: span,
+    settled: span.first,
+    next: span.first,
+    abandoned: SpanSet.new(),
+    scanned: SpanSet.new(),
+  }
+}
+
+pub fn Range.reserved(self) -> Span { Span { first: @settled, end: @next } }
+
+// The fresh numbers, less any at their start that the dock has already seen.
+pub fn Range.available(self) -> Span {
+  claim @next <= result.first and result.end == @numbers.end
+  claim every n in @next..result.first { @scanned.holds(n) }
+
+  first = match @scanned.span_from(@next) {
+    some(seen) if seen.has(@next) => min(seen.end, @numbers.end)
+    else => @next
+  }
+
+  Span { first, end: @numbers.end }
+}
+
+// Reserves `size` numbers, or as many as are left.
+pub fn Range.reserve(edit self, size: Int) {
+  proved require size >= 1, @settled == @next
+  claim @settled == old @available().first
+  claim @reserved().size() == min(size, old @available().size())
+  claim @abandoned == old @abandoned and @scanned == old @scanned
+
+  available = @available()
+  @next = available.first + min(size, available.size())
+  @settled = available.first
+}
+
+// Ends the reservation. Its numbers below `doubtful` were handed out, and those above it certainly
+// weren't, so they become fresh again.
+pub fn Range.settle(edit self, doubtful: Span) {
+  proved require @settled <= doubtful.first, doubtful.end <= @next
+  claim @settled == doubtful.end and @next == doubtful.end
+  claim every n: Serial {
+    @abandoned.holds(n) == ((old @abandoned).holds(n) or doubtful.has(n))
+  }
+
+  claim @scanned == old @scanned
+
+  if not doubtful.is_empty() { @abandoned.push(doubtful) }
+  @settled = doubtful.end
+  @next = doubtful.end
+}
+
+// Records those of the scans that are in this range.
+pub fn Range.record_scans(edit self, scans: [Serial]) {
+  claim @settled == old @settled and @next == old @next and @abandoned == old @abandoned
+  claim every n: Serial {
+    @scanned.holds(n) == ((old @scanned).holds(n) or (scans.has(n) and @numbers.has(n)))
+  }
+
+  @scanned.add_all(scans.filter(number => @numbers.has(number)))
+}

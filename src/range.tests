@@ -1,0 +1,27 @@
+fn span(first: Bound, end: Bound) -> Span { Span { first, end } }
+
+test "a reservation starts above one that was abandoned, and stops at the range's end" {
+  var range = Range(span(10, 20))
+  range.reserve(6)
+  range.settle(range.reserved())
+  range.reserve(6)
+  expect range.reserved() == span(16, 20)
+  expect range.abandoned.spans == [span(10, 16)]
+}
+
+test "numbers that certainly weren't handed out are reserved again" {
+  var range = Range(span(10, 20))
+  range.reserve(6)
+  range.settle(span(12, 12))
+  range.reserve(2)
+  expect range.reserved() == span(12, 14)
+  expect range.abandoned.spans.is_empty()
+}
+
+test "a reservation starts above numbers that the dock has seen" {
+  var range = Range(span(10, 20))
+  range.record_scans([11, 9, 10, 20])
+  range.reserve(2)
+  expect range.reserved() == span(12, 14)
+  expect range.scanned.spans == [span(10, 12)]
+}
