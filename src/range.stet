@@ -14,6 +14,7 @@ pub type Range {
   pub readonly abandoned: SpanSet,  // It has a span of its own for each crash.
   pub readonly scanned: SpanSet,
 }
+  claim @numbers.first < @numbers.end
   claim @numbers.first <= @settled <= @next <= @numbers.end
   claim every span in @abandoned.spans { span.end <= @settled }
 
@@ -30,6 +31,8 @@ pub type Range {
 pub Range is Bytes
 
 pub fn Range.new(span: Span) -> Range {
+  require not span.is_empty()
+
   Range {
     numbers: span,
     settled: span.first,

@@ -1,0 +1,31 @@
+// A reservation as the issuer holds it in memory. A crash loses this, and leaves only `reserved`,
+// which is in the ledger too.
+import ./numbers { Bound, Serial, Span }
+
+pub type Block {
+  pub readonly reserved: Span,
+  pub readonly delivered: Bound,  // The numbers below this are known to have gone out.
+  pub readonly next: Bound,       // Those from here up are known not to have.
+}
+  claim @reserved.first <= @delivered <= @next <= @reserved.end
+  claim every method { @reserved == old @reserved and @next >= old @next }
+
+pub fn Block.new(reserved: Span) -> Block {
+  Block { reserved, delivered: reserved.first, next: reserved.first }
+}
+
+pub fn Block.draw(edit self) -> Serial? {
+  claim (result is none) == (old @next == @reserved.end)
+  claim if result is some(number) {
+    number == old @next and @next == number + 1 and @reserved.has(number)
+  }
+
+  if @next == @reserved.end { return none }
+  @next += 1
+  @next - 1
+}
+
+// Notes that all the numbers drawn so far have gone out.
+pub fn Block.confirm(edit self) { @delivered = @next }
+
+pub fn Block.doubtful(self) -> Span { Span { first: @delivered, end: @next } }

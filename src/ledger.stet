@@ -1,0 +1,145 @@
+// All that's saved about one customer, and the ways that it may change.
+import bytes { Bytes }
+import ./block { Block }
+import ./numbers { Serial, Span }
+import ./range { Range }
+
+// How many numbers one crash may waste.
+pub type Allowance = Int where it >= 1, "must be at least 1, since a crash can always cost a number"
+
+pub type Ledger { pub readonly allowance: Allowance, pub readonly ranges: List<Range> }
+  // No number is in two ranges.
+  // allow(slow-guard): ranges are added by hand, so a customer has hundreds at most.
+  claim every i in 0..@ranges.size {
+    every j in 0..i {
+      @ranges[i].numbers.end <= @ranges[j].numbers.first
+        or @ranges[j].numbers.end <= @ranges[i].numbers.first
+    }
+  }
+
+  // No more is ever at risk than the customer allows.
+  claim @ranges.sum(range => range.next - range.settled) <= @allowance
+
+  // Nothing makes a spent number usable again, or forgets a scan.
+  claim every method {
+    every n: Serial {
+      if (old self).is_spent(n) { @is_spent(n) }
+    }
+  }
+  claim every method {
+    every n: Serial {
+      if (old self).is_scanned(n) { @is_scanned(n) }
+    }
+  }
+
+pub Ledger is Bytes { is_saved = true }
+
+pub type Refusal = overlaps(Span) | over_allowance | used_up | reservation_lost
+
+pub Refusal is Shown {
+  fn text(self) -> LogLine {
+    match self {
+      :overlaps(span) => "those numbers overlap the range {span.label()}"
+      :over_allowance => "an issuer has more numbers reserved than that, so stop it first"
+      :used_up => "no numbers are left, so ask the customer for another range"
+      :reservation_lost => "the ledger has lost this issuer's reservation, and may be an old copy"
+    }
+  }
+}
+
+pub spec fn Ledger.is_spent(self, n: Int) -> Bool {
+  any range in @ranges { range.numbers.first <= n < range.settled }
+}
+
+pub spec fn Ledger.is_reserved(self, n: Int) -> Bool {
+  any range in @ranges { range.settled <= n < range.next }
+}
+
+pub spec fn Ledger.is_supplied(self, n: Int) -> Bool {
+  any range in @ranges { range.numbers.first <= n < range.numbers.end }
+}
+
+pub spec fn Ledger.is_scanned(self, n: Int) -> Bool {
+  any range in @ranges { range.scanned.holds(n) }
+}
+
+spec fn Ledger.spent_count(self) -> Int {
+  @ranges.sum(range => range.settled - range.numbers.first)
+}
+
+pub fn Ledger.new(allowance: Allowance) -> Ledger { Ledger { allowance, ranges: [] } }
+
+pub fn Ledger.add_range(edit self, added: Span) {
+  require not added.is_empty()
+  claim fails == any range in old @ranges {
+    max(range.numbers.first, added.first) < min(range.numbers.end, added.end)
+  }
+
+  claim if succeeds { @ranges == old @ranges + [Range(added)] } else { self == old self }
+
+  for range in @ranges {
+    if range.numbers.first < added.end and added.first < range.numbers.end {
+      fail Refusal.overlaps(range.numbers)
+    }
+  }
+
+  @ranges.push(Range(added))
+}
+
+pub fn Ledger.set_allowance(edit self, allowance: Allowance) {
+  claim if succeeds { @allowance == allowance }
+
+  if @reserved_count() > allowance { fail Refusal.over_allowance }
+  @allowance = allowance
+}
+
+pub fn Ledger.reserved_count(self) -> Int { @ranges.sum(range => range.next - range.settled) }
+pub fn Ledger.available_count(self) -> Int { @ranges.sum(range => range.available().size()) }
+
+// Reserves up to `wanted` numbers from the oldest range that has any left. Whatever is wanted, the
+// allowance is the limit.
+pub fn Ledger.reserve(edit self, wanted: Int) -> Span? {
+  require wanted >= 1, @ranges.all(range => range.settled == range.next)
+  claim (result is none) == every range in old @ranges { range.available().is_empty() }
+  claim if result is some(span) { 1 <= span.size() <= min(wanted, @allowance) }
+  claim if result is some(span) {
+    every n in span.first..span.end {
+      @is_reserved(n) and (old self).is_supplied(n) and not (old self).is_spent(n)
+    }
+  }
+
+  at = try @ranges.find_where(range => not range.available().is_empty())
+  @ranges[at].reserve(min(wanted, @allowance))
+  @ranges[at].reserved()
+}
+
+// Ends a block's reservation, and takes back the numbers that never left the issuer.
+pub fn Ledger.settle(edit self, block: Block) {
+  claim succeeds == any range in old @ranges { range.reserved() == block.reserved }
+  claim if succeeds {
+    every n: Serial {
+      @is_spent(n) == ((old self).is_spent(n) or block.reserved.first <= n < block.next)
+    }
+  }
+
+  at = @find_range_of(block)
+  @ranges[at].settle(block.doubtful())
+}
+
+pub fn Ledger.find_range_of(self, block: Block) -> Int {
+  @ranges.find_where(range => range.reserved() == block.reserved) else fail Refusal.reservation_lost
+}
+
+// Gives up what a dead issuer had reserved, since any of it may be on a carton.
+pub fn Ledger.abandon(edit self) {
+  claim every n: Serial {
+    @is_spent(n) == ((old self).is_spent(n) or (old self).is_reserved(n))
+  }
+
+  claim every range in @ranges { range.settled == range.next }
+
+  // One crash costs no more than the allowance.
+  claim @spent_count() - (old self).spent_count() <= old @allowance
+
+  for edit range in @ranges { range.settle(range.reserved()) }
+}
