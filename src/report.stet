@@ -1,0 +1,27 @@
+// Lays out a customer's report.
+import ./accounting { Category, Piece }
+import ./ledger { Ledger }
+import ./range { Range }
+
+pub fn format(customer: Str, ledger: Ledger, lists_numbers: Bool) -> Text {
+  var text = "{customer}: allowance {ledger.allowance} per crash\n"
+  for range in ledger.ranges { text.add(format_range(range, lists_numbers)) }
+  text
+}
+
+fn format_range(range: Range, lists_numbers: Bool) -> Text {
+  pieces = accounting.divide(range)
+  totals = Category.all.map(category => "{accounting.total(pieces, category)} {category.name}")
+  var text = "  range {range.numbers.label()}: {totals.join(", ")}\n"
+  if lists_numbers {
+    for piece in pieces {
+      text.add("    {piece.category.name.pad_end(9)} {piece.numbers.label()}\n")
+    }
+  }
+
+  if not range.reserved().is_empty() {
+    text.add("    ({range.reserved().label()} is held by an issuer that's running or was killed)\n")
+  }
+
+  text
+}

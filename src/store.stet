@@ -1,0 +1,79 @@
+// Keeps each customer's ledger in DATA/CUSTOMER/ledger, with a checksum at its end.
+import bytes
+import crc
+import error
+import io
+import ./ledger { Allowance, Ledger }
+
+// With capitals, "Acme" and "acme" would have a ledger each, and could issue the same numbers.
+pub type Customer = Text
+  where is_customer_name(it), "may only have the letters a to z, digits and hyphens"
+
+fn is_customer_name(name: Str) -> Bool {
+  not name.is_empty() and name.bytes.all(byte => byte is 'a'..='z' | '0'..='9' | '-')
+}
+
+pub type Store { pub readonly customer: Customer, folder: Path }
+
+pub fn Store.new(data: Path, customer: Customer) -> Store {
+  Store { customer, folder: "{data}/{customer}" }
+}
+
+pub fn Store.list(data: Path) -> List<Store> {
+  var stores = List<Store>()
+  for name in io.list_names(data) {
+    store = Store(data, Customer.of(name) else continue)
+    if io.stat(store.path()) is not none { stores.push(store) }
+  }
+
+  stores
+}
+
+fn Store.path(self) -> Path { "{@folder}/ledger" }
+
+pub fn Store.load(self) -> Ledger {
+  @decode(io.read(@path()) catch io.Error { reason: :missing, .. } { fail @unknown() })
+}
+
+// Gives the customer an empty ledger, unless it has one already.
+pub fn Store.create(self, allowance: Allowance) {
+  io.make_folders(@folder)
+  io.update(@path(), saved => if saved is some(kept) {
+    copy kept
+  } else {
+    encode(Ledger(allowance))
+  })
+}
+
+// Changes the ledger while other processes wait their turn. The file is replaced as a whole, and
+// has been synced when this returns.
+pub fn Store.change<R, E>(self, apply: readonly fn(edit Ledger) -> R fails E) -> R {
+  var outcome: R? = none
+  io.update(@path(), saved => {
+    var ledger = @decode(saved else fail @unknown())
+    outcome = some(apply(edit ledger))
+    encode(ledger)
+  }) catch io.Error { reason: :missing, .. } {
+    fail @unknown()
+  }
+
+  outcome else panic("an update that succeeds has applied the change")
+}
+
+fn encode(ledger: Ledger) -> List<u8> {
+  var saved = bytes.encode(ledger)
+  saved.put_le32(crc.crc32(0, saved))
+  saved
+}
+
+// One flipped bit could lower a mark, so a damaged ledger is never used.
+fn Store.decode(self, saved: [u8]) -> Ledger {
+  end = saved.size - 4
+  if end > 0 and saved.le32(end) == crc.crc32(0, saved[..end]) {
+    if bytes.try_decode<Ledger>(saved[..end]) is some(ledger) { return ledger }
+  }
+
+  fail error.other("the ledger of {@customer} is damaged, so it can't say which numbers are safe")
+}
+
+fn Store.unknown(self) -> error.Error { error.other("there's no customer named {@customer}") }
