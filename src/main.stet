@@ -2,6 +2,7 @@
 import cli
 import error
 import io
+import ./issuer
 import ./ledger { Allowance }
 import ./numbers { Serial, Span }
 import ./report
@@ -17,10 +18,15 @@ type Command =
   | customer(name: Customer, Terms)  // register a customer, or change its allowance
   // add a range that the customer has supplied
   | add(customer: Customer, first: Serial, last: Serial)
+  | issue(customer: Customer, IssueOptions)     // print a number for each line of input
   | report(customer: Customer?, ReportOptions)  // account for every number
 
 data Terms {
   allowance: Allowance,  // how many numbers one crash may waste
+}
+
+data IssueOptions {
+  count: Size?,  // print this many, and read no input
 }
 
 data ReportOptions {
@@ -28,6 +34,7 @@ data ReportOptions {
 }
 
 Options is cli.Cli { data as "-d --data FOLDER", command as "COMMAND" }
+IssueOptions is cli.Cli { count as "-n --count" }
 
 fn set_terms(store: Store, terms: Terms) {
   store.create(terms.allowance)
@@ -61,6 +68,7 @@ fn run(data: Path, command: Command) -> u8 {
   match command {
     :customer(name, terms) => set_terms(Store(data, name), terms)
     :add(name, first, last) => add_range(Store(data, name), first, last)
+    :issue(name, options) => issuer.run(Store(data, name), options.count)
     :report(some(name), options) => return print_reports([Store(data, name)], options)
     :report(none, options) => return print_reports(Store.list(data), options)
   }

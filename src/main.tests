@@ -2,23 +2,7 @@
 import server/scenarios {
   CommandResult, check_all_or_nothing, check_concurrent, read_file_bytes, run_command, write_file,
 }
-
-fn cartons(arguments: Str, input: Str = "") -> CommandResult {
-  run_command("-d plant {arguments}", input: input)
-}
-
-fn refusal(message: Str) -> CommandResult {
-  CommandResult { exit_code: 1, stderr: "cartons: {message}\n" }
-}
-
-// The customer acme has the range 100-999, and allows a crash to waste 8 numbers.
-fn with_acme(scene: fn()) {
-  scenarios.run(main, autostart: false, () => {
-    expect cartons("customer acme --allowance 8") == CommandResult {}
-    expect cartons("add acme 100 999") == CommandResult {}
-    scene()
-  })
-}
+import ./scenes { cartons, refusal, with_acme }
 
 test "the report has every range of every customer" with scenarios {
   with_acme(() => {
@@ -43,6 +27,7 @@ test "mistakes are refused, and change nothing" with scenarios {
     expect cartons("add acme 999 2000") == refusal("those numbers overlap the range 100-999")
     expect cartons("add acme 9 8") == refusal("the range's last number is below its first")
     expect cartons("add acne 1 9") == refusal("there's no customer named acne")
+    expect cartons("issue acne") == refusal("there's no customer named acne")
     expect cartons("report acne") == refusal("there's no customer named acne")
     expect cartons("add acme 1000 1000000000000000000").exit_code == 2
     expect cartons("customer acme --allowance 0").exit_code == 2
@@ -62,6 +47,7 @@ test "a damaged ledger is neither used nor replaced" (position: u8, is_cut: Bool
 
     damaged = refusal("the ledger of acme is damaged, so it can't say which numbers are safe")
     expect cartons("customer acme --allowance 8") == damaged
+    expect cartons("issue acme -n 1") == damaged
     expect cartons("report") == CommandResult { ..damaged, stdout: "sol: allowance 1 per crash\n" }
   })
 }

@@ -60,6 +60,19 @@ pub fn Store.change<R, E>(self, apply: readonly fn(edit Ledger) -> R fails E) ->
   outcome else panic("an update that succeeds has applied the change")
 }
 
+// Keeps out other issuers. The kernel lets go of the lock however its holder ends, and the short
+// wait is for one that has only just been killed.
+pub fn Store.lock_for_issuing(self) -> io.Lock {
+  io.lock("{@folder}/", 1s) catch e {
+    if e.reason is :missing { fail @unknown() }
+    if e.reason is :busy {
+      fail error.other("another issuer is running for {@customer}")
+    }
+
+    fail e
+  }
+}
+
 fn encode(ledger: Ledger) -> List<u8> {
   var saved = bytes.encode(ledger)
   saved.put_le32(crc.crc32(0, saved))

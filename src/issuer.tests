@@ -1,0 +1,106 @@
+import tasks
+import server/scenarios {
+  CommandResult, HostProcess, becomes_true, power_loss, read_file_bytes, set_disk_fault,
+  start_command, write_file,
+}
+import ./scenes { cartons, listing, numbers_in, refusal, with_acme }
+
+fn ask(issuer: HostProcess, count: Size) {
+  total = issuer.stdout().lines().size + count
+  issuer.type_text("\n".repeat(count))
+  expect becomes_true(5s, () => issuer.stdout().lines().size == total)
+}
+
+// It has used blocks of 1, 2 and 4 numbers, and then 107 and 108 from the block 107-114.
+fn issuer_in_mid_block() -> HostProcess {
+  set_disk_fault(:slow(5ms))
+  issuer = start_command("-d plant issue acme")
+  ask(issuer, 9)
+  issuer
+}
+
+test "each line gets a number, and a clean stop wastes none" with scenarios {
+  with_acme(() => {
+    expect cartons("issue acme", "small\n\nlarge\nlarge")
+      == CommandResult { stdout: "100\n101\n102\n103\n" }
+    expect cartons("issue acme -n 2") == CommandResult { stdout: "104\n105\n" }
+    expect listing() == "issued 100-105, untouched 106-999"
+  })
+}
+
+test "the issuer goes on to the next range, and stops when none is left" with scenarios {
+  with_acme(() => {
+    for command in ["customer sol --allowance 5", "add sol 8 9", "add sol 1 1"] {
+      expect cartons(command) == CommandResult {}
+    }
+
+    used_up = refusal("no numbers are left, so ask the customer for another range")
+    expect cartons("issue sol -n 4") == CommandResult { ..used_up, stdout: "8\n9\n1\n" }
+    expect cartons("report sol").stdout.contains("range 1: 0 shipped, 1 issued, 0 doubtful")
+  })
+}
+
+test "after a kill or a power cut, the whole block is abandoned" with scenarios {
+  with_acme(() => {
+    issuer = issuer_in_mid_block()
+    if each(true, false) { issuer.signal(:kill) } else { power_loss() }
+    expect cartons("issue acme -n 1") == CommandResult {
+      stdout: "115\n",
+      stderr: "cartons: the last issuer didn't finish, so 107-114 is abandoned\n",
+    }
+
+    expect listing() == "issued 100-106, doubtful 107-114, issued 115, untouched 116-999"
+  })
+}
+
+test "a second issuer is refused, and the first goes on" with scenarios {
+  with_acme(() => {
+    issuer = issuer_in_mid_block()
+    expect cartons("issue acme -n 1") == refusal("another issuer is running for acme")
+    ask(issuer, 1)
+    expect numbers_in(issuer.stdout()).last() == 109
+  })
+}
+
+test "nothing is issued if it can't be saved" with scenarios {
+  with_acme(() => {
+    set_disk_fault(each(:full, :error))
+    refused = cartons("issue acme -n 1")
+    expect refused.exit_code == 1 and refused.stdout == ""
+  })
+}
+
+test "a number that couldn't be written is doubtful" with scenarios {
+  with_acme(() => {
+    issuer = issuer_in_mid_block()
+    issuer.close_output()
+    issuer.type_text("\n")
+    expect issuer.wait_for_exit(5s) == 1
+    expect listing() == "issued 100-108, doubtful 109, untouched 110-999"
+  })
+}
+
+test "issuers that start together share no number" with scenarios {
+  with_acme(() => {
+    runs = simulate(only: [], () => tasks.map_index(3, _ => cartons("issue acme -n 2")))
+    issued = runs.flat_map(result => numbers_in(result.stdout)).sorted()
+    served = runs.count(result => result.exit_code == 0)
+    expect served >= 1 and issued == List.filled_by(served * 2, i => 100 + i)
+  })
+}
+
+test "whatever fails, no number repeats and the waste is within the allowance" with scenarios {
+  with_acme(() => {
+    expect cartons("customer acme --allowance 3") == CommandResult {}
+    before = numbers_in(simulate(() => cartons("issue acme -n 8")).stdout)
+    expect before == List.filled_by(before.size, i => 100 + i)
+
+    power_loss()
+    [after] = numbers_in(cartons("issue acme -n 1").stdout) else panic("the issuer didn't recover")
+    wasted = after - (100 + before.size)
+    expect 0 <= wasted <= 3
+
+    power_loss()
+    expect cartons("issue acme -n 1") == CommandResult { stdout: "{after + 1}\n" }
+  })
+}

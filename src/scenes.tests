@@ -1,0 +1,30 @@
+// Helpers for tests that run the real main on a simulated machine.
+import server/scenarios { CommandResult, run_command }
+import ./main
+
+pub fn cartons(arguments: Str, input: Str = "") -> CommandResult {
+  run_command("-d plant {arguments}", input: input)
+}
+
+pub fn refusal(message: Str) -> CommandResult {
+  CommandResult { exit_code: 1, stderr: "cartons: {message}\n" }
+}
+
+// The customer acme has the range 100-999, and allows a crash to waste 8 numbers.
+pub fn with_acme(scene: fn()) {
+  scenarios.run(main.main, autostart: false, () => {
+    expect cartons("customer acme --allowance 8") == CommandResult {}
+    expect cartons("add acme 100 999") == CommandResult {}
+    scene()
+  })
+}
+
+pub fn numbers_in(output: Str) -> List<Int> {
+  output.lines().map(line => line.to_int() else panic("the issuer prints only numbers"))
+}
+
+// The lines that acme's report has for its first range, as in "issued 100-104, untouched 105-999".
+pub fn listing() -> Text {
+  lines = cartons("report acme --numbers").stdout.lines().map(line => line.words().list().join(" "))
+  lines[2..].join(", ")
+}
