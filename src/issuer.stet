@@ -1,10 +1,14 @@
 // Hands out one customer's numbers on standard output, from a block that it has saved first.
 import io
+import tasks
 import ./block { Block }
 import ./ledger { Refusal }
 import ./numbers { Serial }
 import ./sizing { Pace }
 import ./store { Store }
+
+// An issuer that waits this long gives back its block, so a crash during a break wastes nothing.
+const idle_time = 10s
 
 type Issuer {
   store: Store,
@@ -13,7 +17,8 @@ type Issuer {
   saved_at: MonotonicTime,
 }
 
-// Issues `count` numbers, or with no count, one for each line of standard input.
+// Issues `count` numbers, or with no count, one for each line of standard input. If it's
+// canceled, it stops between two numbers.
 pub fn run(store: Store, count: Int?) {
   _lock = store.lock_for_issuing()
   recover(store)
@@ -42,16 +47,34 @@ fn recover(store: Store) {
 
 fn Issuer.serve(edit self, count: Int?) {
   if count is some(total) {
-    for _ in 0..total { @hand_out() }
+    for _ in 0..total {
+      if not tasks.yield_now() { break }
+      @hand_out()
+    }
   } else {
     var requests = io.stdin()
-    while requests.read_line() is not none { @hand_out() }
+    while @wait_for_request(edit requests) { @hand_out() }
   }
+}
+
+// Returns false at the end of the input, or after a cancel.
+fn Issuer.wait_for_request(edit self, edit requests: io.Reader) -> Bool {
+  while tasks.yield_now() {
+    line = tasks.limit_waits(idle_time, () => requests.read_line()) catch e {
+      if e.reason is not :busy | :canceled { fail e }
+      @release()
+      continue
+    }
+
+    return line is not none
+  }
+
+  false
 }
 
 // If the write fails, part of it may have got through, so the number stays doubtful.
 fn Issuer.hand_out(edit self) {
-  loop {
+  while not tasks.is_canceled() {
     if edit @block is some(block) and block.draw() is some(number) {
       print_number(number)
       block.confirm()

@@ -1,7 +1,8 @@
 import tasks
+import unix
 import server/scenarios {
   CommandResult, HostProcess, becomes_true, power_loss, read_file_bytes, set_disk_fault,
-  start_command, write_file,
+  start_command, wait, write_file,
 }
 import ./scenes { cartons, listing, numbers_in, refusal, with_acme }
 
@@ -50,6 +51,39 @@ test "after a kill or a power cut, the whole block is abandoned" with scenarios 
     }
 
     expect listing() == "issued 100-106, doubtful 107-114, issued 115, untouched 116-999"
+  })
+}
+
+test "a signal to stop wastes nothing" with scenarios {
+  with_acme(() => {
+    issuer = issuer_in_mid_block()
+    signal: unix.SignalKind = each(:int, :term, :hup)
+    issuer.signal(signal)
+    expect issuer.wait_for_exit(5s) == Int(signal.exit_code())
+    expect listing() == "issued 100-108, untouched 109-999"
+  })
+}
+
+test "a signal in the middle of a save wastes nothing" with scenarios {
+  with_acme(() => {
+    set_disk_fault(:slow(5ms))
+    issuer = start_command("-d plant issue acme -n 900")
+    wait(100ms + each(0..12) * 1ms)
+    issuer.signal(:term)
+    expect issuer.wait_for_exit(5s) == 143
+    last = numbers_in(issuer.stdout()).last() else panic("nothing was issued")
+    expect listing() == "issued 100-{last}, untouched {last + 1}-999"
+  })
+}
+
+test "an idle issuer gives back its block, and then carries on" with scenarios {
+  with_acme(() => {
+    issuer = issuer_in_mid_block()
+    issuer.type_text("half a requ")
+    wait(1m)
+    expect listing() == "issued 100-108, untouched 109-999"
+    ask(issuer, 1)
+    expect numbers_in(issuer.stdout()).last() == 109
   })
 }
 

@@ -2,6 +2,7 @@
 import cli
 import error
 import io
+import sockets
 import ./issuer
 import ./ledger { Allowance }
 import ./numbers { Serial, Span }
@@ -49,6 +50,13 @@ fn add_range(store: Store, first: Serial, last: Serial) {
   store.change((edit ledger) => ledger.add_range(Span { first, end: last + 1 }))
 }
 
+// A request to stop lets the issuer give back its block before the signal ends the process.
+fn issue(store: Store, options: IssueOptions) {
+  (_, received) =
+    sockets.until_signal([:int, :term, :hup], 30s, () => issuer.run(store, options.count))
+  if received is some(signal) { Signals.exit_with_signal(signal) }
+}
+
 // A ledger that can't be read doesn't keep the others out of the report.
 fn print_reports(stores: [Store], options: ReportOptions) -> u8 {
   var exit_code: u8 = 0
@@ -68,7 +76,7 @@ fn run(data: Path, command: Command) -> u8 {
   match command {
     :customer(name, terms) => set_terms(Store(data, name), terms)
     :add(name, first, last) => add_range(Store(data, name), first, last)
-    :issue(name, options) => issuer.run(Store(data, name), options.count)
+    :issue(name, options) => issue(Store(data, name), options)
     :report(some(name), options) => return print_reports([Store(data, name)], options)
     :report(none, options) => return print_reports(Store.list(data), options)
   }

@@ -3,6 +3,7 @@ import bytes
 import crc
 import error
 import io
+import tasks
 import ./ledger { Allowance, Ledger }
 
 // With capitals, "Acme" and "acme" would have a ledger each, and could issue the same numbers.
@@ -46,14 +47,15 @@ pub fn Store.create(self, allowance: Allowance) {
 }
 
 // Changes the ledger while other processes wait their turn. The file is replaced as a whole, and
-// has been synced when this returns.
+// has been synced when this returns. A signal doesn't cancel it, since a save that stopped partway
+// would leave a whole block in doubt.
 pub fn Store.change<R, E>(self, apply: readonly fn(edit Ledger) -> R fails E) -> R {
   var outcome: R? = none
-  io.update(@path(), saved => {
+  tasks.uncanceled(forever, () => io.update(@path(), saved => {
     var ledger = @decode(saved else fail @unknown())
     outcome = some(apply(edit ledger))
     encode(ledger)
-  }) catch io.Error { reason: :missing, .. } {
+  })) catch io.Error { reason: :missing, .. } {
     fail @unknown()
   }
 
