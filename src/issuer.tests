@@ -4,21 +4,7 @@ import server/scenarios {
   CommandResult, HostProcess, becomes_true, power_loss, read_file_bytes, set_disk_fault,
   start_command, wait, write_file,
 }
-import ./scenes { cartons, listing, numbers_in, refusal, with_acme }
-
-fn ask(issuer: HostProcess, count: Size) {
-  total = issuer.stdout().lines().size + count
-  issuer.type_text("\n".repeat(count))
-  expect becomes_true(5s, () => issuer.stdout().lines().size == total)
-}
-
-// It has used blocks of 1, 2 and 4 numbers, and then 107 and 108 from the block 107-114.
-fn issuer_in_mid_block() -> HostProcess {
-  set_disk_fault(:slow(5ms))
-  issuer = start_command("-d plant issue acme")
-  ask(issuer, 9)
-  issuer
-}
+import ./scenes { ask, cartons, issuer_in_mid_block, listing, numbers_in, refusal, with_acme }
 
 test "each line gets a number, and a clean stop wastes none" with scenarios {
   with_acme(() => {

@@ -143,3 +143,16 @@ pub fn Ledger.abandon(edit self) {
 
   for edit range in @ranges { range.settle(range.reserved()) }
 }
+
+pub fn Ledger.record_scans(edit self, scans: [Serial]) {
+  claim every n: Serial {
+    @is_scanned(n) == ((old self).is_scanned(n) or (scans.has(n) and @is_supplied(n)))
+  }
+
+  // Scans never free a number, whatever they suggest.
+  claim every n: Serial {
+    @is_spent(n) == (old self).is_spent(n) and @is_reserved(n) == (old self).is_reserved(n)
+  }
+
+  for edit range in @ranges { range.record_scans(scans) }
+}

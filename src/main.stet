@@ -3,6 +3,7 @@ import cli
 import error
 import io
 import sockets
+import ./dock { Batch }
 import ./issuer
 import ./ledger { Allowance }
 import ./numbers { Serial, Span }
@@ -20,6 +21,7 @@ type Command =
   // add a range that the customer has supplied
   | add(customer: Customer, first: Serial, last: Serial)
   | issue(customer: Customer, IssueOptions)     // print a number for each line of input
+  | scan(customer: Customer, file: cli.File?)   // record dock scans, one number on each line
   | report(customer: Customer?, ReportOptions)  // account for every number
 
 data Terms {
@@ -57,6 +59,21 @@ fn issue(store: Store, options: IssueOptions) {
   if received is some(signal) { Signals.exit_with_signal(signal) }
 }
 
+// The summary is made after the save, so that a running issuer doesn't have to wait for it.
+fn record_scans(store: Store, file: Path?) -> u8 {
+  var batch = Batch.new()
+  io.reader_or_stdin(file).each_line(line => batch.add_line(line))
+  before = store.change((edit ledger) => {
+    was = copy ledger
+    ledger.record_scans(batch.numbers)
+    was
+  })
+
+  summary = batch.summarize(before)
+  io.with_stdout(print => print(summary.text))
+  if summary.needs_attention { 3 } else { 0 }
+}
+
 // A ledger that can't be read doesn't keep the others out of the report.
 fn print_reports(stores: [Store], options: ReportOptions) -> u8 {
   var exit_code: u8 = 0
@@ -77,6 +94,7 @@ fn run(data: Path, command: Command) -> u8 {
     :customer(name, terms) => set_terms(Store(data, name), terms)
     :add(name, first, last) => add_range(Store(data, name), first, last)
     :issue(name, options) => issue(Store(data, name), options)
+    :scan(name, file) => return record_scans(Store(data, name), file?.path())
     :report(some(name), options) => return print_reports([Store(data, name)], options)
     :report(none, options) => return print_reports(Store.list(data), options)
   }

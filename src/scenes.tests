@@ -1,5 +1,7 @@
 // Helpers for tests that run the real main on a simulated machine.
-import server/scenarios { CommandResult, run_command }
+import server/scenarios {
+  CommandResult, HostProcess, becomes_true, run_command, set_disk_fault, start_command,
+}
 import ./main
 
 pub fn cartons(arguments: Str, input: Str = "") -> CommandResult {
@@ -27,4 +29,18 @@ pub fn numbers_in(output: Str) -> List<Int> {
 pub fn listing() -> Text {
   lines = cartons("report acme --numbers").stdout.lines().map(line => line.words().list().join(" "))
   lines[2..].join(", ")
+}
+
+pub fn ask(issuer: HostProcess, count: Size) {
+  total = issuer.stdout().lines().size + count
+  issuer.type_text("\n".repeat(count))
+  expect becomes_true(5s, () => issuer.stdout().lines().size == total)
+}
+
+// It has used blocks of 1, 2 and 4 numbers, and then 107 and 108 from the block 107-114.
+pub fn issuer_in_mid_block() -> HostProcess {
+  set_disk_fault(:slow(5ms))
+  issuer = start_command("-d plant issue acme")
+  ask(issuer, 9)
+  issuer
 }

@@ -1,0 +1,77 @@
+// Reads a batch of dock scans, and says what's new or wrong in it.
+import ./ledger { Ledger }
+import ./numbers { Serial, SpanSet }
+
+pub type Batch {
+  pub readonly numbers: List<Serial> = [],
+  unreadable_lines: List<Serial> = [],
+  line_count: Size = 0,
+}
+
+pub fn Batch.new() -> Batch { Batch {} }
+
+pub fn Batch.add_line(edit self, line: [u8]) {
+  @line_count += 1
+  digits = line.trim()
+  if digits.is_empty() { return }
+  match parse_serial(digits) {
+    some(number) => @numbers.push(number)
+    none => @unreadable_lines.push(@line_count)
+  }
+}
+
+fn parse_serial(digits: [u8]) -> Serial? { Serial.of(try digits.parse_digits(10)) }
+
+table Finding | heading: Str                                 | is_listed: Bool | needs_attention: Bool {
+  ordinary    | "shipped"                                    | false           | false
+  reserved    | "shipped from a block that's still reserved" | true            | false
+  recovered   | "shipped from abandoned blocks"              | true            | false
+  repeated    | "scanned before"                             | true            | false
+  unissued    | "never issued, and now withheld"             | true            | true
+  foreign     | "outside the customer's ranges"              | true            | true
+}
+
+fn examine(ledger: Ledger, number: Serial, is_repeat: Bool) -> Finding {
+  range = ledger.ranges.first_where(each => each.numbers.has(number)) else return :foreign
+  if is_repeat or range.scanned.has(number) { return :repeated }
+  if number >= range.next { return :unissued }
+  if number >= range.settled { return :reserved }
+  if range.abandoned.has(number) { :recovered } else { :ordinary }
+}
+
+pub data Summary { text: Text, needs_attention: Bool }
+
+// Compares a batch with the ledger as it was before the batch was recorded.
+pub fn Batch.summarize(self, ledger: Ledger) -> Summary {
+  sorted = @numbers.sorted()
+  var found = Map<Finding, List<Serial>>()
+  for at, number in sorted {
+    finding = examine(ledger, number, is_repeat: at > 0 and sorted[at - 1] == number)
+    found.get_or_insert(finding, []).push(number)
+  }
+
+  var summary = Summary {
+    text: "{sorted.size.with_noun("scan", "scans")}\n",
+    needs_attention: false,
+  }
+
+  for finding in Finding.all {
+    scans = found.get(finding) else continue
+    details = if finding.is_listed { ": {as_spans(scans)}" } else { "" }
+    summary.text.add("  {scans.size} {finding.heading}{details}\n")
+    if finding.needs_attention { summary.needs_attention = true }
+  }
+
+  if not @unreadable_lines.is_empty() {
+    summary.text.add("lines that aren't a number: {as_spans(@unreadable_lines)}\n")
+    summary.needs_attention = true
+  }
+
+  summary
+}
+
+fn as_spans(values: [Serial]) -> Text {
+  var set = SpanSet.new()
+  set.add_all(values)
+  set.spans.map(span => span.label()).join(", ")
+}
