@@ -14,18 +14,22 @@ pub fn Block.new(reserved: Span) -> Block {
   Block { reserved, delivered: reserved.first, next: reserved.first }
 }
 
-pub fn Block.draw(edit self) -> Serial? {
-  claim (result is none) == (old @next == @reserved.end)
-  claim if result is some(number) {
-    number == old @next and @next == number + 1 and @reserved.has(number)
-  }
+pub fn Block.peek(self) -> Serial? {
+  claim (result is none) == (@next == @reserved.end)
+  claim if result is some(number) { number == @next and @reserved.has(number) }
 
-  if @next == @reserved.end { return none }
-  @next += 1
-  @next - 1
+  if @next == @reserved.end { none } else { @next }
 }
 
-// Notes that all the numbers drawn so far have gone out.
+// Moves past the next number, which is doubtful until it's confirmed.
+pub fn Block.advance(edit self) {
+  require @next < @reserved.end
+  claim @next == old @next + 1
+
+  @next += 1
+}
+
+// Notes that all the numbers passed so far have gone out.
 pub fn Block.confirm(edit self) { @delivered = @next }
 
 pub fn Block.doubtful(self) -> Span { Span { first: @delivered, end: @next } }

@@ -1,17 +1,19 @@
 // Hands out one customer's numbers on standard output, from a block that it has saved first.
+import error
 import io
 import tasks
 import ./block { Block }
 import ./ledger { Refusal }
-import ./numbers { Serial }
+import ./numbers { Serial, Span }
 import ./sizing { Pace }
-import ./store { Store }
+import ./store { Snapshot, Store }
 
 // An issuer that waits this long gives back its block, so a crash during a break wastes nothing.
 const idle_time = 10s
 
 type Issuer {
   store: Store,
+  snapshot: Snapshot,
   block: Block? = none,
   saving: Duration = 0s,  // how long the block took to save
   saved_at: MonotonicTime,
@@ -23,7 +25,7 @@ pub fn run(store: Store, count: Int?) {
   _lock = store.lock_for_issuing()
   recover(store)
 
-  var issuer = Issuer { store, saved_at: Clock.monotonic() }
+  var issuer = Issuer { store, snapshot: store.snapshot(), saved_at: Clock.monotonic() }
   issuer.serve(count) catch e {
     issuer.release()
     fail e
@@ -72,21 +74,43 @@ fn Issuer.wait_for_request(edit self, edit requests: io.Reader) -> Bool {
   false
 }
 
-// If the write fails, part of it may have got through, so the number stays doubtful.
 fn Issuer.hand_out(edit self) {
   while not tasks.is_canceled() {
-    if edit @block is some(block) and block.draw() is some(number) {
-      print_number(number)
-      block.confirm()
-      return
-    }
+    if not @store.is_current(@snapshot) { @reload() }
+    if edit @block is some(block) and block.peek() is some(number) {
+      if not @snapshot.ledger.has_scan(number) { return deliver(edit block, number) }
 
-    @renew()
+      // The dock has met this number on a carton that was labeled elsewhere.
+      block.advance()
+    } else {
+      @renew()
+    }
   }
 }
 
-// This mustn't buffer, or a kill would lose numbers that the ledger counts as issued.
-fn print_number(number: Serial) { io.write_stdout("{number}\n") }
+// This mustn't buffer, or a kill would lose numbers that the ledger counts as issued. It uses the
+// port because `io.write_stdout` doesn't say whether a canceled write got anything out.
+fn deliver(edit block: Block, number: Serial) {
+  proved require block.peek() == number
+
+  // The block moves past the number unless none of it was written.
+  claim block.next == number + 1 or Stdout.write_unbuffered returned :canceled | :timed_out
+
+  outcome = Stdout.write_unbuffered("{number}\n", more_ms: 2000)
+  if outcome is :canceled | :timed_out { return }
+  block.advance()
+  match outcome {
+    :done => block.confirm()
+    :failed(reason) => fail io.error("standard output", reason)
+    else => fail error.other("{number} may be only partly written")
+  }
+}
+
+// Fails if the ledger no longer has the block's reservation.
+fn Issuer.reload(edit self) {
+  @snapshot = @store.snapshot()
+  if @block is some(block) { _ = @snapshot.ledger.find_range_of(block) }
+}
 
 // Settles the finished block and reserves the next, in one save.
 fn Issuer.renew(edit self) {
@@ -112,8 +136,10 @@ fn Issuer.renew(edit self) {
   @saving = @saved_at - started
 }
 
-// Gives back the rest of the block.
+// Gives back the rest of the block. An empty one takes its place, to remember where the ledger
+// stood.
 fn Issuer.release(edit self) {
   block = @block.take() else return
-  @store.change((edit ledger) => ledger.settle(block))
+  if not block.reserved.is_empty() { @store.change((edit ledger) => ledger.settle(block)) }
+  @block = Block(Span { first: block.next, end: block.next })
 }

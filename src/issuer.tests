@@ -54,7 +54,7 @@ test "a signal in the middle of a save wastes nothing" with scenarios {
   with_acme(() => {
     set_disk_fault(:slow(5ms))
     issuer = start_command("-d plant issue acme -n 900")
-    wait(100ms + each(0..12) * 1ms)
+    wait(100ms + each(0..40) * 1ms)
     issuer.signal(:term)
     expect issuer.wait_for_exit(5s) == 143
     last = numbers_in(issuer.stdout()).last() else panic("nothing was issued")
@@ -79,6 +79,28 @@ test "a second issuer is refused, and the first goes on" with scenarios {
     expect cartons("issue acme -n 1") == refusal("another issuer is running for acme")
     ask(issuer, 1)
     expect numbers_in(issuer.stdout()).last() == 109
+  })
+}
+
+test "a running issuer skips a number as soon as the dock has seen it" with scenarios {
+  with_acme(() => {
+    issuer = issuer_in_mid_block()
+    _ = cartons("scan acme", "109\n111\n114\n115\n")
+    ask(issuer, 4)
+    expect numbers_in(issuer.stdout())[9..] == [110, 112, 113, 116]
+  })
+}
+
+test "a running issuer stops if an old ledger is put back" with scenarios {
+  with_acme(() => {
+    backup = read_file_bytes("plant/acme/ledger") else panic("acme has a ledger")
+    issuer = issuer_in_mid_block()
+    wait(each(0s, 1m))
+    write_file("plant/acme/ledger", backup)
+    issuer.type_text("\n")
+    expect issuer.wait_for_exit(5s) == 1
+    expect issuer.stderr().contains("may be an old copy")
+    expect numbers_in(issuer.stdout()).last() == 108
   })
 }
 

@@ -144,6 +144,12 @@ pub fn Ledger.abandon(edit self) {
   for edit range in @ranges { range.settle(range.reserved()) }
 }
 
+pub fn Ledger.has_scan(self, number: Serial) -> Bool {
+  claim result == @is_scanned(number)
+
+  @ranges.any(range => range.scanned.has(number))
+}
+
 pub fn Ledger.record_scans(edit self, scans: [Serial]) {
   claim every n: Serial {
     @is_scanned(n) == ((old self).is_scanned(n) or (scans.has(n) and @is_supplied(n)))

@@ -26,12 +26,14 @@ test "ranges are used in the order they came, within the allowance" {
   expect ledger.reserve(1) is none
 }
 
-test "a number that was drawn but not confirmed is doubtful, and the rest come back" {
+test "a number that was sent but not confirmed is doubtful, and the rest come back" {
   var ledger = two_ranges()
   var block = Block(ledger.reserve(4) else panic("there are numbers left"))
-  expect block.draw() == 50
+  expect block.peek() == 50
+  block.advance()
   block.confirm()
-  expect block.draw() == 51
+  expect block.peek() == 51
+  block.advance()
   ledger.settle(block)
   expect ledger.ranges[0].abandoned.spans == [span(51, 52)]
   expect ledger.settle(block) fails :reservation_lost

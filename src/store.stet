@@ -2,8 +2,10 @@
 import bytes
 import crc
 import error
+import file_details
 import io
 import tasks
+import unix
 import ./ledger { Allowance, Ledger }
 
 // With capitals, "Acme" and "acme" would have a ledger each, and could issue the same numbers.
@@ -34,6 +36,24 @@ fn Store.path(self) -> Path { "{@folder}/ledger" }
 
 pub fn Store.load(self) -> Ledger {
   @decode(io.read(@path()) catch io.Error { reason: :missing, .. } { fail @unknown() })
+}
+
+// A ledger as it was read. Its file is kept open so that no later one can get the same inode.
+pub type Snapshot { pub readonly ledger: Ledger, file: io.File, identity: unix.Metadata }
+
+pub fn Store.snapshot(self) -> Snapshot {
+  file = io.open(@path()) catch io.Error { reason: :missing, .. } { fail @unknown() }
+  Snapshot { ledger: @decode(file.read_all()), identity: file_details.metadata_of(file), file }
+}
+
+// Every save makes a new file, so one stat tells whether there has been a save since. The size and
+// the time are for a file that someone has copied over it.
+pub fn Store.is_current(self, snapshot: Snapshot) -> Bool {
+  was = snapshot.identity
+  file_details.metadata(@path(), follow: true) is some(now)
+    and now.is_same_file(was)
+    and now.size == was.size
+    and now.changed == was.changed
 }
 
 // Gives the customer an empty ledger, unless it has one already.
