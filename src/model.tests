@@ -1,0 +1,74 @@
+// Compares the ledger and its report with a plain model that keeps a record for every number.
+import ./accounting { Category }
+import ./block { Block }
+import ./ledger { Ledger }
+import ./numbers { Span }
+
+type Few = Int where 1 <= it <= 7
+type Number = Int where 0 <= it < 40
+type Ending = stop | failed_write | kill
+type Event = shift(wanted: Few, cartons: Few, ending: Ending) | scan(Number)
+
+data Model {
+  printed: Set<Int> = Set(),
+  scanned: Set<Int> = Set(),
+  lost_blocks: List<List<Int>> = [],
+}
+
+fn Model.category(self, number: Int) -> Category {
+  if @scanned.has(number) { return :shipped }
+  if @lost_blocks.first_where(block => block.has(number)) is some(lost) {
+    return if lost.any(n => n > number and @scanned.has(n)) { :issued } else { :doubtful }
+  }
+
+  if @printed.has(number) { :issued } else { :untouched }
+}
+
+fn work_shift(edit ledger: Ledger, edit model: Model, wanted: Few, cartons: Few, ending: Ending) {
+  var block = Block(ledger.reserve(wanted) else return)
+  for carton in 1..=cartons {
+    number = block.peek() else break
+    block.advance()
+    if not ledger.has_scan(number) {
+      expect model.category(number) == :untouched
+      if ending is :failed_write and carton == cartons {
+        model.lost_blocks.push([number])
+        break
+      }
+
+      model.printed.add(number)
+      block.confirm()
+    }
+  }
+
+  if ending is :kill {
+    expect block.reserved.size() <= 5
+    model.lost_blocks.push(List.filled_by(block.reserved.size(), i => block.reserved.first + i))
+    ledger.abandon()
+  } else {
+    ledger.settle(block)
+  }
+}
+
+test "the report matches a model of every number" (events: List<Event>) {
+  var ledger = Ledger(5), model = Model {}
+  ledger.add_range(Span { first: 20, end: 33 })
+  ledger.add_range(Span { first: 3, end: 20 })
+  for event in events {
+    match event {
+      :shift(wanted, cartons, ending) =>
+        work_shift(edit ledger, edit model, wanted, cartons, ending)
+      :scan(number) => {
+        ledger.record_scans([number])
+        model.scanned.add(number)
+      }
+    }
+
+    pieces = ledger.ranges.flat_map(range => accounting.divide(range))
+    for n in 0..40 {
+      reported = pieces.filter(piece => piece.numbers.has(n)).map(piece => piece.category)
+      expected: List<Category> = if 3 <= n < 33 { [model.category(n)] } else { [] }
+      expect reported == expected
+    }
+  }
+}
