@@ -131,6 +131,17 @@ test "issuers that start together share no number" with scenarios {
   })
 }
 
+test "the line, the dock and the office lose none of each other's changes" with scenarios {
+  with_acme(() => {
+    _ = cartons("issue acme -n 1")
+    commands = ["issue acme -n 4", "scan acme", "customer acme --allowance 6"]
+    runs = simulate(only: [], () => tasks.map_index(3, i => cartons(commands[i], "100")))
+    expect runs[0] == CommandResult { stdout: "101\n102\n103\n104\n" }
+    expect listing() == "shipped 100, issued 101-104, untouched 105-999"
+    expect cartons("report").stdout.starts_with("acme: allowance 6 ")
+  })
+}
+
 test "whatever fails, no number repeats and the waste is within the allowance" with scenarios {
   with_acme(() => {
     expect cartons("customer acme --allowance 3") == CommandResult {}

@@ -1,14 +1,21 @@
 #!/bin/sh
-# Runs each command of the built program, $PROGRAM.
+# Takes a million cartons through the built program, $PROGRAM. Only every other one is scanned, which
+# makes the ledger as large as it can be.
 set -eu
 
 cartons() { "$PROGRAM" -d plant "$@"; }
 
-cartons customer acme --allowance 50
-cartons add acme 1000 9999
-cartons report --numbers > out
+cartons customer acme --allowance 5000
+cartons add acme 1 2000000
+cartons issue acme -n 1000000 > issued
+seq 1000000 | cmp - issued
+
+seq 1 2 1000000 | shuf > scans
+cartons scan acme scans
+test "$(echo | cartons issue acme)" = 1000001
+
+cartons report > out
 diff - out <<END
-acme: allowance 50 per crash
-  range 1000-9999: 0 shipped, 0 issued, 0 doubtful, 9000 untouched
-    untouched 1000-9999
+acme: allowance 5000 per crash
+  range 1-2000000: 500000 shipped, 500001 issued, 0 doubtful, 999999 untouched
 END
