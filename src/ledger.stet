@@ -40,7 +40,7 @@ pub Refusal is Shown {
   fn text(self) -> LogLine {
     match self {
       :overlaps(span) => "those numbers overlap the range {span.label()}"
-      :over_allowance => "an issuer has more numbers reserved than that, so stop it first"
+      :over_allowance => "an issuer that's running or was killed holds more numbers than that"
       :used_up => "no numbers are left, so ask the customer for another range"
       :reservation_lost => "the ledger has lost this issuer's reservation, and may be an old copy"
     }
@@ -99,7 +99,7 @@ pub fn Ledger.available_count(self) -> Int { @ranges.sum(range => range.availabl
 // Reserves up to `wanted` numbers from the oldest range that has any left. Whatever is wanted, the
 // allowance is the limit.
 pub fn Ledger.reserve(edit self, wanted: Int) -> Span? {
-  require wanted >= 1, @ranges.all(range => range.settled == range.next)
+  proved require wanted >= 1, @ranges.all(range => range.settled == range.next)
   claim (result is none) == every range in old @ranges { range.available().is_empty() }
   claim if result is some(span) { 1 <= span.size() <= min(wanted, @allowance) }
   claim if result is some(span) {
