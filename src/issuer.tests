@@ -1,3 +1,4 @@
+import sim
 import tasks
 import unix
 import server/scenarios {
@@ -37,6 +38,29 @@ test "after a kill or a power cut, the whole block is abandoned" with scenarios 
     }
 
     expect listing() == "issued 100-106, doubtful 107-114, issued 115, untouched 116-999"
+  })
+}
+
+test "blocks shrink when the line slows down" with scenarios {
+  sim.set_max_delay(0ms)  // A save then takes only as long as its syncs.
+  with_acme(() => {
+    issuer = issuer_in_mid_block()
+    for _ in 0..9 {
+      wait(2s)
+      ask(issuer, 1)
+    }
+
+    expect listing().starts_with("issued 100-116, doubtful 117, untouched 118-999, (117 is held")
+  })
+}
+
+test "a fast line gets small blocks when few numbers are left" with scenarios {
+  with_acme(() => {
+    expect cartons("customer sol --allowance 50") == CommandResult {}
+    expect cartons("add sol 1 30") == CommandResult {}
+    set_disk_fault(:slow(5ms))
+    ask(start_command("-d plant issue sol"), 9)
+    expect cartons("report sol").stdout.contains("8 issued, 1 doubtful, 21 untouched")
   })
 }
 
