@@ -17,3 +17,15 @@
 4. The report puts every number of a range in exactly one category, and it's the right one.
 5. Every number that's issued comes from one of that customer's ranges.
 6. Once a number is recorded as scanned at the dock, it stays shipped and isn't handed out.
+
+## Other rules
+- A number has up to 18 digits. Leading zeros are accepted and not printed, so padding, prefixes and
+  check digits are the label printer's job.
+- A customer's name has only the letters a to z, digits and hyphens.
+- A customer's ranges can't overlap or be removed, and are used in the order they were added.
+- An issuer that runs out of numbers exits with 1. A second issuer waits a second before it's refused.
+- The allowance can't be lowered below the size of a block that's still reserved.
+- A number whose write fails is doubtful, and the issuer stops.
+- A number that's scanned again is listed, but isn't an error, since a file may be recorded twice.
+- A scan can't be undone. One of an untouched number counts as shipped, and that number is skipped.
+- A scan inside a reserved or abandoned block is taken to be of a label that its issuer handed out.
