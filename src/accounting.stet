@@ -46,6 +46,8 @@ pub fn divide(range: Range) -> List<Piece> {
   var pieces = List<Piece>(), at: Bound = range.numbers.first
   while at < range.numbers.end {
     invariant cover_exactly(pieces, range.numbers.first, at)
+
+    // Joining two pieces of one category keeps this true.
     invariant every piece in pieces { is_right(range, piece) }
     invariant pieces.sum(piece => piece.numbers.size()) == at - range.numbers.first
 

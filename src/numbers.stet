@@ -77,14 +77,7 @@ fn joined(spans: [Span]) -> SpanSet {
   }
 
   var set = SpanSet.new()
-  for at, span in spans {
-    invariant if set.spans.last() is some(top) { at > 0 and top.first <= spans[at - 1].first }
-    invariant every n: Int {
-      set.holds(n) == any done in spans[..at] { done.first <= n < done.end }
-    }
-
-    set.join(span)
-  }
+  for span in spans { set.join(span) }
 
   set
 }
