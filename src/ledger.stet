@@ -88,6 +88,7 @@ pub fn Ledger.add_range(edit self, added: Span) {
 
 pub fn Ledger.set_allowance(edit self, allowance: Allowance) {
   claim if succeeds { @allowance == allowance }
+  claim @ranges == old @ranges
 
   if @reserved_count() > allowance { fail Refusal.over_allowance }
   @allowance = allowance
