@@ -33,7 +33,7 @@ recorded but some were unreadable, never issued, or outside the customer's range
 The issuer saves a block of numbers to the disk, and then hands them out from memory. It times the
 packing and the saving, and sizes the next block so that saving takes about 1% of the time. A block
 has at least one number. Beyond that, it's never more than the customer's allowance, a twentieth of
-what's left, or twice the last block.
+what's left, or twice the last block. It stops below any number that the dock has already scanned.
 
 At the end of its input, at SIGINT, SIGTERM or SIGHUP, or after ten idle seconds, it gives back the
 rest of its block. After a kill, the next issuer abandons the whole block (`issue acme -n 0` does

@@ -72,3 +72,12 @@ test "two docks at once lose no scan" with scenarios {
     )
   })
 }
+
+test "a scan from before a block was reserved vouches for nothing in it" with scenarios {
+  with_acme(() => {
+    expect cartons("scan acme", "112").exit_code == 3
+    issuer_in_mid_block().signal(:kill)
+    _ = cartons("issue acme -n 0")
+    expect listing() == "issued 100-106, doubtful 107-111, shipped 112, untouched 113-999"
+  })
+}

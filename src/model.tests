@@ -7,7 +7,10 @@ import ./numbers { Span }
 type Few = Int where 1 <= it <= 7
 type Number = Int where 0 <= it < 40
 type Ending = stop | failed_write | kill
-type Event = shift(wanted: Few, cartons: Few, ending: Ending) | scan(Number)
+type Event = shift(Shift) | scan(Number)
+
+// The dock records `scans` after the block has been reserved.
+data Shift { wanted: Few, scans: List<Number>, cartons: Few, ending: Ending }
 
 data Model {
   printed: Set<Int> = Set(),
@@ -24,14 +27,21 @@ fn Model.category(self, number: Int) -> Category {
   if @printed.has(number) { :issued } else { :untouched }
 }
 
-fn work_shift(edit ledger: Ledger, edit model: Model, wanted: Few, cartons: Few, ending: Ending) {
-  var block = Block(ledger.reserve(wanted) else return)
-  for carton in 1..=cartons {
+fn scan(edit ledger: Ledger, edit model: Model, number: Number) {
+  ledger.record_scans([number])
+  model.scanned.add(number)
+}
+
+fn work_shift(edit ledger: Ledger, edit model: Model, shift: Shift) {
+  var block = Block(ledger.reserve(shift.wanted) else return)
+  expect not model.scanned.any(number => block.reserved.has(number))
+  for number in shift.scans { scan(edit ledger, edit model, number) }
+  for carton in 1..=shift.cartons {
     number = block.peek() else break
     block.advance()
     if not ledger.has_scan(number) {
       expect model.category(number) == :untouched
-      if ending is :failed_write and carton == cartons {
+      if shift.ending is :failed_write and carton == shift.cartons {
         model.lost_blocks.push([number])
         break
       }
@@ -41,7 +51,7 @@ fn work_shift(edit ledger: Ledger, edit model: Model, wanted: Few, cartons: Few,
     }
   }
 
-  if ending is :kill {
+  if shift.ending is :kill {
     expect block.reserved.size() <= 5
     model.lost_blocks.push(List.filled_by(block.reserved.size(), i => block.reserved.first + i))
     ledger.abandon()
@@ -56,12 +66,8 @@ test "the report matches a model of every number" (events: List<Event>) {
   ledger.add_range(Span { first: 3, end: 20 })
   for event in events {
     match event {
-      :shift(wanted, cartons, ending) =>
-        work_shift(edit ledger, edit model, wanted, cartons, ending)
-      :scan(number) => {
-        ledger.record_scans([number])
-        model.scanned.add(number)
-      }
+      :shift(shift) => work_shift(edit ledger, edit model, shift)
+      :scan(number) => scan(edit ledger, edit model, number)
     }
 
     pieces = ledger.ranges.flat_map(range => accounting.divide(range))

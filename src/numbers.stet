@@ -52,6 +52,24 @@ pub fn SpanSet.has(self, number: Int) -> Bool {
   @span_from(number) is some(span) and span.has(number)
 }
 
+// The first run of numbers in `bounds` that the set doesn't have. It's empty if there's none.
+pub fn SpanSet.first_gap(self, bounds: Span) -> Span {
+  claim bounds.first <= result.first and result.end <= bounds.end
+  claim every n in bounds.first..result.first { @holds(n) }
+  claim every n in result.first..result.end { not @holds(n) }
+  claim result.end == bounds.end or (not result.is_empty() and @holds(result.end))
+
+  var first = bounds.first
+  while @span_from(first) is some(span) and span.first < bounds.end and first < bounds.end {
+    invariant every n in bounds.first..first { @holds(n) }
+
+    if first < span.first { return Span { first, end: span.first } }
+    first = min(span.end, bounds.end)
+  }
+
+  Span { first, end: bounds.end }
+}
+
 // Adds a span above all the others. It stays apart from one that it touches.
 pub fn SpanSet.push(edit self, added: Span) {
   proved require added.first < added.end, every span in @spans { span.end <= added.first }

@@ -19,3 +19,11 @@ test "a set has just the numbers that were added" (batches: List<List<u8>>) {
   for batch in batches { set.add_all(batch.map(number => Serial(number))) }
   for n in 0..=255 { expect set.has(n) == batches.any(batch => batch.has(u8(n))) }
 }
+
+test "a gap starts above all the spans that touch" {
+  var set = SpanSet.new()
+  for first in [1, 3, 7] { set.push(Span { first, end: first + 2 }) }
+  expect set.first_gap(Span { first: 2, end: 20 }) == Span { first: 5, end: 7 }
+  expect set.first_gap(Span { first: 2, end: 4 }) == Span { first: 4, end: 4 }
+  expect set.first_gap(Span { first: 7, end: 20 }) == Span { first: 9, end: 20 }
+}

@@ -44,29 +44,29 @@ pub fn Range.new(span: Span) -> Range {
 
 pub fn Range.reserved(self) -> Span { Span { first: @settled, end: @next } }
 
+// The first run of fresh numbers that the dock hasn't seen.
+fn Range.first_run(self) -> Span { @scanned.first_gap(Span { first: @next, end: @numbers.end }) }
+
 // The fresh numbers, less any at their start that the dock has already seen.
 pub fn Range.available(self) -> Span {
   claim @next <= result.first and result.end == @numbers.end
   claim every n in @next..result.first { @scanned.holds(n) }
 
-  first = match @scanned.span_from(@next) {
-    some(seen) if seen.has(@next) => min(seen.end, @numbers.end)
-    else => @next
-  }
-
-  Span { first, end: @numbers.end }
+  Span { first: @first_run().first, end: @numbers.end }
 }
 
-// Reserves `size` numbers, or as many as are left.
+// Reserves `size` numbers, or as many as come before a scanned one or the range's end. A scan
+// inside a block vouches for the numbers below it, so an earlier scan must never end up in one.
 pub fn Range.reserve(edit self, size: Int) {
   proved require size >= 1, @settled == @next
   claim @settled == old @available().first
-  claim @reserved().size() == min(size, old @available().size())
+  claim @reserved().size() == min(size, old @first_run().size())
+  claim every n in @settled..@next { not @scanned.holds(n) }
   claim @abandoned == old @abandoned and @scanned == old @scanned
 
-  available = @available()
-  @next = available.first + min(size, available.size())
-  @settled = available.first
+  run = @first_run()
+  @next = run.first + min(size, run.size())
+  @settled = run.first
 }
 
 // Ends the reservation. Its numbers below `doubtful` were handed out, and those above it certainly

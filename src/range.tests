@@ -25,3 +25,13 @@ test "a reservation starts above numbers that the dock has seen" {
   expect range.reserved() == span(12, 14)
   expect range.scanned.spans == [span(10, 12)]
 }
+
+test "a reservation stops below a number that the dock has seen" {
+  var range = Range(span(10, 20))
+  range.record_scans([13, 19])
+  for expected in [span(10, 13), span(14, 19), span(20, 20)] {
+    range.reserve(6)
+    expect range.reserved() == expected
+    range.settle(range.reserved())
+  }
+}
