@@ -1,17 +1,21 @@
 // A reservation as the issuer holds it in memory. A crash loses this, and leaves only `reserved`,
-// which is in the ledger too.
+// which is in the ledger too. It names its range, since an empty one at the end of a range would
+// look just like one at the start of the next.
 import ./numbers { Bound, Serial, Span }
 
 pub type Block {
+  pub readonly range_index: Size,
   pub readonly reserved: Span,
   pub readonly delivered: Bound,  // The numbers below this are known to have gone out.
   pub readonly next: Bound,       // Those from here up are known not to have.
 }
   claim @reserved.first <= @delivered <= @next <= @reserved.end
-  claim every method { @reserved == old @reserved and @next >= old @next }
+  claim every method {
+    @range_index == old @range_index and @reserved == old @reserved and @next >= old @next
+  }
 
-pub fn Block.new(reserved: Span) -> Block {
-  Block { reserved, delivered: reserved.first, next: reserved.first }
+pub fn Block.new(range_index: Size, reserved: Span) -> Block {
+  Block { range_index, reserved, delivered: reserved.first, next: reserved.first }
 }
 
 pub fn Block.peek(self) -> Serial? {

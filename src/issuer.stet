@@ -109,7 +109,7 @@ fn deliver(edit block: Block, number: Serial) {
 // Fails if the ledger no longer has the block's reservation.
 fn Issuer.reload(edit self) {
   @snapshot = @store.snapshot()
-  if @block is some(block) { _ = @snapshot.ledger.find_range_of(block) }
+  if @block is some(block) { @snapshot.ledger.check_block(block) }
 }
 
 // Settles the finished block and reserves the next, in one save.
@@ -131,7 +131,7 @@ fn Issuer.renew(edit self) {
     ledger.reserve(sizing.block_size(pace, ledger.available_count()))
   })
 
-  @block = Block(reserved else fail Refusal.used_up)
+  @block = reserved else fail Refusal.used_up
   @saved_at = Clock.monotonic()
   @saving = @saved_at - started
 }
@@ -141,5 +141,5 @@ fn Issuer.renew(edit self) {
 fn Issuer.release(edit self) {
   block = @block.take() else return
   if not block.reserved.is_empty() { @store.change((edit ledger) => ledger.settle(block)) }
-  @block = Block(Span { first: block.next, end: block.next })
+  @block = Block(block.range_index, Span { first: block.next, end: block.next })
 }

@@ -181,3 +181,21 @@ test "whatever fails, no number repeats and the waste is within the allowance" w
     expect cartons("issue acme -n 1") == CommandResult { stdout: "{after + 1}\n" }
   })
 }
+
+test "an idle issuer notices an old ledger where two ranges touch" with scenarios {
+  with_acme(() => {
+    for command in ["customer sol --allowance 5", "add sol 1 3", "add sol 4 9"] {
+      expect cartons(command) == CommandResult {}
+    }
+
+    backup = read_file_bytes("plant/sol/ledger") else panic("sol has a ledger")
+    issuer = start_command("-d plant issue sol")
+    ask(issuer, 3)
+    wait(1m)
+    write_file("plant/sol/ledger", backup)
+    issuer.type_text("\n")
+    expect issuer.wait_for_exit(5s) == 1
+    expect issuer.stderr().contains("may be an old copy")
+    expect issuer.stdout() == "1\n2\n3\n"
+  })
+}

@@ -63,6 +63,12 @@ pub spec fn Ledger.is_scanned(self, n: Int) -> Bool {
   any range in @ranges { range.scanned.holds(n) }
 }
 
+pub spec fn Ledger.has_block(self, block: Block) -> Bool {
+  @ranges.get(block.range_index) is some(range)
+    and range.settled == block.reserved.first
+    and range.next == block.reserved.end
+}
+
 spec fn Ledger.spent_count(self) -> Int {
   @ranges.sum(range => range.settled - range.numbers.first)
 }
@@ -99,36 +105,38 @@ pub fn Ledger.available_count(self) -> Int { @ranges.sum(range => range.availabl
 
 // Reserves up to `wanted` numbers from the oldest range that has any left. Whatever is wanted, the
 // allowance is the limit.
-pub fn Ledger.reserve(edit self, wanted: Int) -> Span? {
+pub fn Ledger.reserve(edit self, wanted: Int) -> Block? {
   proved require wanted >= 1, @ranges.all(range => range.settled == range.next)
   claim (result is none) == every range in old @ranges { range.available().is_empty() }
-  claim if result is some(span) { 1 <= span.size() <= min(wanted, @allowance) }
-  claim if result is some(span) {
-    every n in span.first..span.end {
+  claim if result is some(block) { 1 <= block.reserved.size() <= min(wanted, @allowance) }
+  claim if result is some(block) {
+    every n in block.reserved.first..block.reserved.end {
       @is_reserved(n) and (old self).is_supplied(n) and not (old self).is_spent(n)
     }
   }
 
   at = try @ranges.find_where(range => not range.available().is_empty())
   @ranges[at].reserve(min(wanted, @allowance))
-  @ranges[at].reserved()
+  Block(at, @ranges[at].reserved())
 }
 
 // Ends a block's reservation, and takes back the numbers that never left the issuer.
 pub fn Ledger.settle(edit self, block: Block) {
-  claim succeeds == any range in old @ranges { range.reserved() == block.reserved }
+  claim succeeds == (old self).has_block(block)
   claim if succeeds {
     every n: Serial {
       @is_spent(n) == ((old self).is_spent(n) or block.reserved.first <= n < block.next)
     }
   }
 
-  at = @find_range_of(block)
-  @ranges[at].settle(block.doubtful())
+  @check_block(block)
+  @ranges[block.range_index].settle(block.doubtful())
 }
 
-pub fn Ledger.find_range_of(self, block: Block) -> Int {
-  @ranges.find_where(range => range.reserved() == block.reserved) else fail Refusal.reservation_lost
+pub fn Ledger.check_block(self, block: Block) {
+  claim succeeds == @has_block(block)
+
+  if @ranges.get(block.range_index)?.reserved() != block.reserved { fail Refusal.reservation_lost }
 }
 
 // Gives up what a dead issuer had reserved, since any of it may be on a carton.

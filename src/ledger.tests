@@ -19,7 +19,7 @@ test "a range may touch another, but not overlap it" {
 test "ranges are used in the order they came, within the allowance" {
   var ledger = two_ranges()
   for expected in [span(50, 54), span(54, 56), span(10, 12)] {
-    expect ledger.reserve(100) == expected
+    expect ledger.reserve(100)?.reserved == expected
     ledger.abandon()
   }
 
@@ -28,7 +28,7 @@ test "ranges are used in the order they came, within the allowance" {
 
 test "a number that was sent but not confirmed is doubtful, and the rest come back" {
   var ledger = two_ranges()
-  var block = Block(ledger.reserve(4) else panic("there are numbers left"))
+  var block = ledger.reserve(4) else panic("there are numbers left")
   expect block.peek() == 50
   block.advance()
   block.confirm()
@@ -37,7 +37,7 @@ test "a number that was sent but not confirmed is doubtful, and the rest come ba
   ledger.settle(block)
   expect ledger.ranges[0].abandoned.spans == [span(51, 52)]
   expect ledger.settle(block) fails :reservation_lost
-  expect ledger.reserve(1) == span(52, 53)
+  expect ledger.reserve(1)?.reserved == span(52, 53)
 }
 
 test "the allowance can't go below what's reserved" {

@@ -1,6 +1,5 @@
 // Compares the ledger and its report with a plain model that keeps a record for every number.
 import ./accounting { Category }
-import ./block { Block }
 import ./ledger { Ledger }
 import ./numbers { Span }
 
@@ -33,7 +32,7 @@ fn scan(edit ledger: Ledger, edit model: Model, number: Number) {
 }
 
 fn work_shift(edit ledger: Ledger, edit model: Model, shift: Shift) {
-  var block = Block(ledger.reserve(shift.wanted) else return)
+  var block = ledger.reserve(shift.wanted) else return
   expect not model.scanned.any(number => block.reserved.has(number))
   for number in shift.scans { scan(edit ledger, edit model, number) }
   for carton in 1..=shift.cartons {
