@@ -15,6 +15,9 @@ pub type Block {
   }
 
 pub fn Block.new(range_index: Size, reserved: Span) -> Block {
+  claim result.range_index == range_index and result.reserved == reserved
+  claim result.next == reserved.first
+
   Block { range_index, reserved, delivered: reserved.first, next: reserved.first }
 }
 
@@ -28,12 +31,22 @@ pub fn Block.peek(self) -> Serial? {
 // Moves past the next number, which is doubtful until it's confirmed.
 pub fn Block.advance(edit self) {
   require @next < @reserved.end
-  claim @next == old @next + 1
+  claim @next == old @next + 1 and @delivered == old @delivered
 
   @next += 1
 }
 
 // Notes that all the numbers passed so far have gone out.
-pub fn Block.confirm(edit self) { @delivered = @next }
+pub fn Block.confirm(edit self) {
+  claim @next == old @next and @doubtful().is_empty()
 
-pub fn Block.doubtful(self) -> Span { Span { first: @delivered, end: @next } }
+  @delivered = @next
+}
+
+// The numbers that were passed but not confirmed.
+pub fn Block.doubtful(self) -> Span {
+  claim every n: Int { result.has(n) == (@delivered <= n < @next) }
+  claim result.end == @next
+
+  Span { first: @delivered, end: @next }
+}

@@ -20,6 +20,14 @@ pub type Ledger { pub readonly allowance: Allowance, pub readonly ranges: List<R
   // No more is ever at risk than the customer allows.
   claim @ranges.sum(range => range.next - range.settled) <= @allowance
 
+  // Only a block that ends puts numbers in doubt.
+  claim every method except [settle, abandon] { has_same_doubts(old self, self) }
+
+  // Only the dock ships a number.
+  claim every method except [record_scans] {
+    every n: Serial { @is_scanned(n) == (old self).is_scanned(n) }
+  }
+
   // Nothing makes a spent number usable again, or forgets a scan.
   claim every method {
     every n: Serial {
@@ -63,6 +71,17 @@ pub spec fn Ledger.is_scanned(self, n: Int) -> Bool {
   any range in @ranges { range.scanned.holds(n) }
 }
 
+// Whether one crash or failed write left all the numbers from `low` to `high` in doubt.
+pub spec fn Ledger.are_abandoned(self, low: Int, high: Int) -> Bool {
+  any range in @ranges {
+    any span in range.abandoned.spans { span.first <= low <= high < span.end }
+  }
+}
+
+pub spec fn Ledger.are_reserved(self, low: Int, high: Int) -> Bool {
+  any range in @ranges { range.settled <= low <= high < range.next }
+}
+
 pub spec fn Ledger.has_block(self, block: Block) -> Bool {
   @ranges.get(block.range_index) is some(range)
     and range.settled == block.reserved.first
@@ -71,6 +90,12 @@ pub spec fn Ledger.has_block(self, block: Block) -> Bool {
 
 spec fn Ledger.spent_count(self) -> Int {
   @ranges.sum(range => range.settled - range.numbers.first)
+}
+
+spec fn has_same_doubts(was: Ledger, now: Ledger) -> Bool {
+  every low: Serial {
+    every high: Serial { now.are_abandoned(low, high) == was.are_abandoned(low, high) }
+  }
 }
 
 pub fn Ledger.new(allowance: Allowance) -> Ledger { Ledger { allowance, ranges: [] } }
@@ -93,7 +118,8 @@ pub fn Ledger.add_range(edit self, added: Span) {
 }
 
 pub fn Ledger.set_allowance(edit self, allowance: Allowance) {
-  claim if succeeds { @allowance == allowance }
+  claim succeeds == ((old @ranges).sum(range => range.next - range.settled) <= allowance)
+  claim @allowance == if succeeds { allowance } else { old @allowance }
   claim @ranges == old @ranges
 
   if @reserved_count() > allowance { fail Refusal.over_allowance }
@@ -115,6 +141,13 @@ pub fn Ledger.reserve(edit self, wanted: Int) -> Block? {
     }
   }
 
+  claim if result is some(block) { @has_block(block) and block.next == block.reserved.first }
+
+  // It spends nothing but the scanned numbers that it passes over.
+  claim every n: Serial {
+    if @is_spent(n) { (old self).is_spent(n) or @is_scanned(n) }
+  }
+
   at = try @ranges.find_where(range => not range.available().is_empty())
   @ranges[at].reserve(min(wanted, @allowance))
   Block(at, @ranges[at].reserved())
@@ -127,6 +160,24 @@ pub fn Ledger.settle(edit self, block: Block) {
     every n: Serial {
       @is_spent(n) == ((old self).is_spent(n) or block.reserved.first <= n < block.next)
     }
+  }
+
+  // What becomes doubtful is just what the issuer passed and didn't confirm.
+  claim if succeeds {
+    every low: Serial {
+      every high: Serial {
+        @are_abandoned(low, high)
+          == ((old self).are_abandoned(low, high) or block.delivered <= low <= high < block.next)
+      }
+    }
+  }
+
+  claim if succeeds {
+    every n: Serial {
+      @is_reserved(n) == ((old self).is_reserved(n) and not block.reserved.has(n))
+    }
+  } else {
+    self == old self
   }
 
   @check_block(block)
@@ -143,6 +194,14 @@ pub fn Ledger.check_block(self, block: Block) {
 pub fn Ledger.abandon(edit self) {
   claim every n: Serial {
     @is_spent(n) == ((old self).is_spent(n) or (old self).is_reserved(n))
+  }
+
+  // What becomes doubtful is just what was reserved.
+  claim every low: Serial {
+    every high: Serial {
+      @are_abandoned(low, high)
+        == ((old self).are_abandoned(low, high) or (old self).are_reserved(low, high))
+    }
   }
 
   claim every range in @ranges { range.settled == range.next }

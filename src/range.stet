@@ -74,6 +74,8 @@ pub fn Range.reserve(edit self, size: Int) {
 pub fn Range.settle(edit self, doubtful: Span) {
   proved require @settled <= doubtful.first, doubtful.end <= @next
   claim @settled == doubtful.end and @next == doubtful.end
+  claim @abandoned.spans
+    == if doubtful.is_empty() { old @abandoned.spans } else { old @abandoned.spans + [doubtful] }
   claim every n: Serial {
     @abandoned.holds(n) == ((old @abandoned).holds(n) or doubtful.has(n))
   }
