@@ -116,6 +116,24 @@ fn Issuer.reload(edit self) {
 fn Issuer.renew(edit self) {
   // The issuer only gets a block that has been saved.
   claim if @block is not none { succeeds and io.update returned _ }
+  claim if succeeds {
+    @block is some(block) and block.peek() == block.reserved.first
+  }
+
+  // That block is the saved one, and nothing in it was spent or scanned.
+  claim if @block is some(block) {
+    last store.encode(saved) returned _
+      and saved.has_block(block)
+      and every n in block.reserved.first..block.reserved.end {
+        saved.is_supplied(n) and not saved.is_spent(n) and not saved.is_scanned(n)
+      }
+  }
+
+  // The same save spends all that the last block gave out.
+  claim if succeeds and old @block is some(finished) {
+    last store.encode(saved) returned _
+      and every n in finished.reserved.first..finished.next { saved.is_spent(n) }
+  }
 
   finished = @block.take()
   started = Clock.monotonic()
@@ -125,12 +143,7 @@ fn Issuer.renew(edit self) {
     saving: @saving,
   }
 
-  reserved = @store.change((edit ledger) => {
-    if finished is some(block) { ledger.settle(block) }
-    if ledger.reserved_count() > 0 { fail Refusal.reservation_lost }
-    ledger.reserve(sizing.block_size(pace, ledger.available_count()))
-  })
-
+  reserved = @store.change((edit ledger) => ledger.renew(finished, pace))
   @block = reserved else fail Refusal.used_up
   @saved_at = Clock.monotonic()
   @saving = @saved_at - started
@@ -139,6 +152,14 @@ fn Issuer.renew(edit self) {
 // Gives back the rest of the block. An empty one takes its place, to remember where the ledger
 // stood.
 fn Issuer.release(edit self) {
+  // It keeps nothing that it may have given back, even if the save fails.
+  claim if @block is some(block) { block.reserved.is_empty() }
+  claim if succeeds and old @block is some(block) and not block.reserved.is_empty() {
+    last store.encode(saved) returned _ and every n in block.reserved.first..block.reserved.end {
+      saved.is_spent(n) == (n < block.next) and not saved.is_reserved(n)
+    }
+  }
+
   block = @block.take() else return
   if not block.reserved.is_empty() { @store.change((edit ledger) => ledger.settle(block)) }
   @block = Block(block.range_index, Span { first: block.next, end: block.next })

@@ -3,6 +3,7 @@ import bytes { Bytes }
 import ./block { Block }
 import ./numbers { Serial, Span }
 import ./range { Range }
+import ./sizing { Pace }
 
 // How many numbers one crash may waste.
 pub type Allowance = Int where it >= 1, "must be at least 1, since a crash can always cost a number"
@@ -21,7 +22,7 @@ pub type Ledger { pub readonly allowance: Allowance, pub readonly ranges: List<R
   claim @ranges.sum(range => range.next - range.settled) <= @allowance
 
   // Only a block that ends puts numbers in doubt.
-  claim every method except [settle, abandon] { has_same_doubts(old self, self) }
+  claim every method except [settle, renew, abandon] { has_same_doubts(old self, self) }
 
   // Only the dock ships a number.
   claim every method except [record_scans] {
@@ -92,6 +93,13 @@ spec fn Ledger.spent_count(self) -> Int {
   @ranges.sum(range => range.settled - range.numbers.first)
 }
 
+// Whether all that was spent or scanned in an earlier ledger still is.
+pub spec fn Ledger.follows(self, earlier: Ledger) -> Bool {
+  every n: Serial {
+    (@is_spent(n) or not earlier.is_spent(n)) and (@is_scanned(n) or not earlier.is_scanned(n))
+  }
+}
+
 spec fn has_same_doubts(was: Ledger, now: Ledger) -> Bool {
   every low: Serial {
     every high: Serial { now.are_abandoned(low, high) == was.are_abandoned(low, high) }
@@ -142,6 +150,9 @@ pub fn Ledger.reserve(edit self, wanted: Int) -> Block? {
   }
 
   claim if result is some(block) { @has_block(block) and block.next == block.reserved.first }
+  claim if result is some(block) {
+    every n in block.reserved.first..block.reserved.end { not @is_scanned(n) }
+  }
 
   // It spends nothing but the scanned numbers that it passes over.
   claim every n: Serial {
@@ -182,6 +193,21 @@ pub fn Ledger.settle(edit self, block: Block) {
 
   @check_block(block)
   @ranges[block.range_index].settle(block.doubtful())
+}
+
+// Settles an issuer's finished block, if it has one, and reserves its next.
+pub fn Ledger.renew(edit self, finished: Block?, pace: Pace) -> Block? {
+  claim if succeeds and result is some(block) {
+    @has_block(block)
+      and block.peek() == block.reserved.first
+      and every n in block.reserved.first..block.reserved.end {
+        @is_supplied(n) and not @is_spent(n) and not @is_scanned(n)
+      }
+  }
+
+  if finished is some(block) { @settle(block) }
+  if @reserved_count() > 0 { fail Refusal.reservation_lost }
+  @reserve(sizing.block_size(pace, @available_count()))
 }
 
 pub fn Ledger.check_block(self, block: Block) {

@@ -10,6 +10,9 @@ import ./numbers { Serial, Span }
 import ./report
 import ./store { Customer, Store }
 
+// There's no other way to write a ledger.
+claim never uses files except [files.read, Store.change, Store.create, Store.lock_for_issuing]
+
 // Issues carton numbers from customers' ranges, and never the same one twice.
 data Options {
   data: cli.File,  // the folder that holds the ledgers

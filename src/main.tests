@@ -1,8 +1,9 @@
 // These tests run the real main on a simulated machine.
+import codec
 import server/scenarios {
   CommandResult, check_all_or_nothing, check_concurrent, read_file_bytes, run_command, write_file,
 }
-import ./scenes { cartons, refusal, with_acme }
+import ./scenes { cartons, listing, refusal, with_acme }
 
 test "the report has every range of every customer" with scenarios {
   with_acme(() => {
@@ -49,6 +50,20 @@ test "a damaged ledger is neither used nor replaced" (position: u8, is_cut: Bool
     expect cartons("customer acme --allowance 8") == damaged
     expect cartons("issue acme -n 1") == damaged
     expect cartons("report") == CommandResult { ..damaged, stdout: "sol: allowance 1 per crash\n" }
+  })
+}
+
+const first_release_ledger = "8214682d7aa205ba39c66713775ed1a9e682241fc09019e80318641868815681a202"
+  + "241fc0901865186419e80319e7031868815681a102241fc0901867186682241fc090060101815681a102241fc090"
+  + "0201018156816008785a0805"
+
+test "a ledger that the first release saved still reads" with scenarios {
+  with_acme(() => {
+    write_file("plant/acme/ledger", codec.from_hex(first_release_ledger) else panic("it's hex"))
+    expect cartons("issue acme -n 1") == CommandResult { stdout: "104\n" }
+    expect listing().starts_with(
+      "shipped 100, issued 101, doubtful 102, issued 103-104, untouched 105-998, shipped 999,"
+    )
   })
 }
 

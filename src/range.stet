@@ -16,7 +16,8 @@ pub type Range {
 }
   claim @numbers.first < @numbers.end
   claim @numbers.first <= @settled <= @next <= @numbers.end
-  claim every span in @abandoned.spans { span.end <= @settled }
+  claim every span in @abandoned.spans { @numbers.first <= span.first and span.end <= @settled }
+  claim every span in @scanned.spans { @numbers.first <= span.first and span.end <= @numbers.end }
 
   // What's spent stays spent.
   claim every method { @numbers == old @numbers and @settled >= old @settled }

@@ -59,27 +59,48 @@ pub fn Store.is_current(self, snapshot: Snapshot) -> Bool {
 // Gives the customer an empty ledger, unless it has one already.
 pub fn Store.create(self, allowance: Allowance) {
   io.make_folders(@folder)
-  io.update(@path(), saved => if saved is some(kept) {
-    copy kept
-  } else {
-    encode(Ledger(allowance))
+  io.update(@path(), saved => {
+    claim if saved is some(kept) { result == kept }
+
+    if saved is some(kept) { copy kept } else { encode(Ledger(allowance)) }
   })
 }
 
 // Changes the ledger while other processes wait their turn. The file is replaced as a whole, and
 // has been synced when this returns. A signal doesn't cancel it, since a save that stopped partway
 // would leave a whole block in doubt.
-pub fn Store.change<R, E>(self, apply: readonly fn(edit Ledger) -> R fails E) -> R {
+pub fn Store.change<R: Copy + Equal, E>(self, apply: readonly fn(edit Ledger) -> R fails E) -> R {
+  // No command's save frees a spent number or forgets a scan, even by replacing the whole ledger.
+  claim before encode(now) { last Store.decode returned was and now.follows(was) }
+
+  // The answer and the saved ledger come from the same try, since `io.update` may make several.
+  claim if succeeds {
+    last io.update returned _
+      and last Store.decode returned was
+      and last encode(now) returned _
+      and applied(was, apply) returns (changed, answer)
+      and changed == now
+      and answer == result
+  }
+
   var outcome: R? = none
   tasks.uncanceled(forever, () => io.update(@path(), saved => {
-    var ledger = @decode(saved else fail @unknown())
-    outcome = some(apply(edit ledger))
+    claim if succeeds { last encode returned encoded and result == encoded }
+
+    (ledger, answer) = applied(@decode(saved else fail @unknown()), apply)
+    outcome = some(answer)
     encode(ledger)
   })) catch io.Error { reason: :missing, .. } {
     fail @unknown()
   }
 
   outcome else panic("an update that succeeds has applied the change")
+}
+
+// A claim can call this, where it can't call `apply`, which edits its argument.
+fn applied<R, E>(take ledger: Ledger, apply: readonly fn(edit Ledger) -> R fails E) -> (Ledger, R) {
+  outcome = apply(edit ledger)
+  (ledger, outcome)
 }
 
 // Keeps out other issuers. The kernel lets go of the lock however its holder ends, and the short
@@ -109,6 +130,11 @@ fn Store.decode(self, saved: [u8]) -> Ledger {
   }
 
   fail error.other("the ledger of {@customer} is damaged, so it can't say which numbers are safe")
+}
+
+// What's saved is what the next command finds.
+pub proof fn reads_back(store: Store, ledger: Ledger) {
+  claim store.decode(encode(ledger)) == ledger
 }
 
 fn Store.unknown(self) -> error.Error { error.other("there's no customer named {@customer}") }
