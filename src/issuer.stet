@@ -3,7 +3,7 @@ import error
 import io
 import tasks
 import ./block { Block }
-import ./ledger { Refusal }
+import ./ledger { Ledger, Refusal }
 import ./numbers { Serial, Span }
 import ./sizing { Pace }
 import ./store { Snapshot, Store }
@@ -19,9 +19,45 @@ type Issuer {
   saved_at: MonotonicTime,
 }
 
+// Whether the latest save succeeded, and has this block's reservation.
+spec fn is_saved(block: Block) -> Bool {
+  last io.update returned _ and last store.encode(saved) returned _ and saved.has_block(block)
+}
+
+// Whether any numbers that the issuer holds are in the latest save. If a function hasn't tried to
+// save, they're in the reservation that it started with, which is `held`.
+spec fn Issuer.is_backed(self, held: Block?) -> Bool {
+  if @block is some(block) and not block.reserved.is_empty() {
+    is_saved(block)
+      or (not has_tried_to_save()
+        and held is some(was)
+        and was.range_index == block.range_index
+        and was.reserved == block.reserved)
+  }
+}
+
+spec fn has_tried_to_save() -> Bool { io.update called or store.encode called }
+
+// Whether the latest save spent all that it found reserved, and nothing else.
+spec fn has_spent_reservations() -> Bool {
+  last Store.decode returned was and last store.encode(saved) returned _ and every n: Serial {
+    saved.is_spent(n) == (was.is_spent(n) or was.is_reserved(n)) and not saved.is_reserved(n)
+  }
+}
+
 // Issues `count` numbers, or with no count, one for each line of standard input. If it's
 // canceled, it stops between two numbers.
 pub fn run(store: Store, count: Int?) {
+  claim never uses Stdout except [deliver]
+  claim never uses deliver except [Issuer.hand_out]
+
+  // Only the holder of the lock changes the ledger, and it first abandons what a dead one held.
+  claim before Store.change(_, _) { Store.lock_for_issuing returned _ }
+  claim before Issuer.serve(_, _) { recover returned _ }
+
+  // No number goes out until its reservation is on the disk.
+  claim before deliver(block, _) { is_saved(block) }
+
   _lock = store.lock_for_issuing()
   recover(store)
 
@@ -36,6 +72,8 @@ pub fn run(store: Store, count: Int?) {
 
 // The caller has the issuer's lock, so a reservation that's still open has lost its owner.
 fn recover(store: Store) {
+  claim if succeeds { has_spent_reservations() }
+
   abandoned = store.change((edit ledger) => {
     open = ledger.ranges.map(range => range.reserved()).filter(span => not span.is_empty())
     ledger.abandon()
@@ -50,18 +88,26 @@ fn recover(store: Store) {
 fn Issuer.serve(edit self, count: Int?) {
   if count is some(total) {
     for _ in 0..total {
+      invariant @is_backed(old @block)
+
       if not tasks.yield_now() { break }
       @hand_out()
     }
   } else {
     var requests = io.stdin()
-    while @wait_for_request(edit requests) { @hand_out() }
+    while @wait_for_request(edit requests) {
+      invariant @is_backed(old @block)
+
+      @hand_out()
+    }
   }
 }
 
 // Returns false at the end of the input, or after a cancel.
 fn Issuer.wait_for_request(edit self, edit requests: io.Reader) -> Bool {
   while tasks.yield_now() {
+    invariant @is_backed(old @block)
+
     line = tasks.limit_waits(idle_time, () => requests.read_line()) catch e {
       if e.reason is not :busy | :canceled { fail e }
       @release()
@@ -75,18 +121,34 @@ fn Issuer.wait_for_request(edit self, edit requests: io.Reader) -> Bool {
 }
 
 fn Issuer.hand_out(edit self) {
+  // A number that was recorded as scanned before it was asked for isn't handed out.
+  claim before deliver(_, number) {
+    (last Store.is_current(_, seen) returned true and not seen.ledger.is_scanned(number))
+      or (last Store.snapshot returned _
+        and last Store.decode returned fresh
+        and not fresh.is_scanned(number))
+  }
+
+  // No other number is skipped.
+  claim before skip(block) { last Ledger.has_scan(_, block.next) returned true }
+  claim never uses Block.advance except [deliver, skip]
+  claim deliver.calls.size <= 1
+
   while not tasks.is_canceled() {
+    invariant @is_backed(old @block)
+
     if not @store.is_current(@snapshot) { @reload() }
     if edit @block is some(block) and block.peek() is some(number) {
       if not @snapshot.ledger.has_scan(number) { return deliver(edit block, number) }
-
-      // The dock has met this number on a carton that was labeled elsewhere.
-      block.advance()
+      skip(edit block)
     } else {
       @renew()
     }
   }
 }
+
+// The dock has met the block's next number on a carton that was labeled elsewhere.
+fn skip(edit block: Block) { block.advance() }
 
 // This mustn't buffer, or a kill would lose numbers that the ledger counts as issued. It uses the
 // port because `io.write_stdout` doesn't say whether a canceled write got anything out.
@@ -95,6 +157,12 @@ fn deliver(edit block: Block, number: Serial) {
 
   // The block moves past the number unless none of it was written.
   claim block.next == number + 1 or Stdout.write_unbuffered returned :canceled | :timed_out
+
+  // That number is written, once, and stays doubtful unless all of it was.
+  claim before Stdout.write_unbuffered(line, _) { line == "{number}\n".bytes }
+  claim Stdout.write_unbuffered.calls.size == 1
+  claim block.delivered
+    == if Stdout.write_unbuffered returned :done { number + 1 } else { old block.delivered }
 
   outcome = Stdout.write_unbuffered("{number}\n", more_ms: 2000)
   if outcome is :canceled | :timed_out { return }

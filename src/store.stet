@@ -42,6 +42,10 @@ pub fn Store.load(self) -> Ledger {
 pub type Snapshot { pub readonly ledger: Ledger, file: io.File, identity: unix.Metadata }
 
 pub fn Store.snapshot(self) -> Snapshot {
+  claim if succeeds {
+    last Store.decode returned ledger and result.ledger == ledger
+  }
+
   file = io.open(@path()) catch io.Error { reason: :missing, .. } { fail @unknown() }
   Snapshot { ledger: @decode(file.read_all()), identity: file_details.metadata_of(file), file }
 }
