@@ -1,7 +1,10 @@
 // Helpers for tests that run the real main on a simulated machine.
+import bytes
 import server/scenarios {
-  CommandResult, HostProcess, becomes_true, run_command, set_disk_fault, start_command,
+  CommandResult, HostProcess, becomes_true, read_file_bytes, run_command, set_disk_fault,
+  start_command,
 }
+import ./ledger { Ledger }
 import ./main
 
 pub fn cartons(arguments: Str, input: Str = "") -> CommandResult {
@@ -29,6 +32,11 @@ pub fn numbers_in(output: Str) -> List<Int> {
 pub fn listing() -> Text {
   lines = cartons("report acme --numbers").stdout.lines().map(line => line.words().list().join(" "))
   lines[2..].join(", ")
+}
+
+pub fn saved_ledger(customer: Str) -> Ledger {
+  saved = read_file_bytes("plant/{customer}/ledger") else panic("the customer has a ledger")
+  bytes.try_decode<Ledger>(saved[..saved.size - 4]) else panic("the ledger isn't damaged")
 }
 
 pub fn ask(issuer: HostProcess, count: Size) {

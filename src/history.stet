@@ -1,0 +1,99 @@
+// Everything that can happen to one customer, in any order. The program doesn't run this. It drives
+// the real Ledger and Block as the commands do, and remembers what really went out. History's
+// claims hold at the start and after each event, so they hold for a history of any length.
+//
+// Saves take turns and are all or nothing, so each is one event. A save that fails or is cut off is
+// a `crash`, either before that event or after it. history.tests checks that the program agrees.
+import ./block { Block }
+import ./ledger { Allowance, Ledger }
+import ./numbers { Serial, Span }
+import ./sizing { Pace }
+
+pub type History {
+  pub readonly ledger: Ledger,           // what's on the disk
+  pub readonly block: Block? = none,     // what the issuer has in memory
+  pub readonly sent: List<Serial> = [],  // each number that was written, even in part
+}
+  // No number is issued twice.
+  claim every i in 0..@sent.size {
+    every j in 0..i { @sent[i] != @sent[j] }
+  }
+
+  // Each was saved first, and no issuer can come to it again.
+  claim every n in @sent {
+    @ledger.is_spent(n) or (@ledger.is_reserved(n) and not is_ahead(@block, n))
+  }
+
+  claim every n in @sent { @ledger.is_supplied(n) }
+  claim if @block is some(block) { @ledger.has_block(block) }
+
+  // Nothing that went out is forgotten, and no number goes out once it's recorded as scanned.
+  claim every method {
+    (old @sent).is_prefix_of(@sent)
+      and every i in (old @sent).size..@sent.size { not (old @ledger).is_scanned(@sent[i]) }
+  }
+
+spec fn is_ahead(block: Block?, n: Int) -> Bool {
+  block is some(held) and held.next <= n < held.reserved.end
+}
+
+pub fn History.new(allowance: Allowance) -> History { History { ledger: Ledger(allowance) } }
+
+pub fn History.add_range(edit self, added: Span) {
+  if not added.is_empty() { @ledger.add_range(added) }
+}
+
+pub fn History.set_allowance(edit self, allowance: Allowance) { @ledger.set_allowance(allowance) }
+
+pub fn History.scan(edit self, numbers: [Serial]) { @ledger.record_scans(numbers) }
+
+// A kill, a power cut or a failure ends the issuer, and its block is forgotten.
+pub fn History.crash(edit self) { @block = none }
+
+// An issuer starts. It has the lock, so any other has ended.
+pub fn History.recover(edit self) {
+  @block = none
+  @ledger.abandon()
+}
+
+pub fn History.renew(edit self, pace: Pace) {
+  var ledger = copy @ledger
+  @block = ledger.renew(@block, pace)
+  @ledger = ledger
+}
+
+// The issuer stops cleanly, or is idle.
+pub fn History.release(edit self) {
+  block = @block else return
+  @ledger.settle(block)
+  @block = Block(block.range_index, Span { first: block.next, end: block.next })
+}
+
+// The issuer skips or writes its next number. A scan that's recorded during the write counts as
+// coming after it.
+pub fn History.hand_out(edit self) {
+  claim if old @block?.peek() is some(number) and not @ledger.is_scanned(number) {
+    @sent == old @sent + [number]
+  } else {
+    @sent == old @sent
+  }
+
+  if edit @block is some(block) and block.peek() is some(number) {
+    block.advance()
+    if @ledger.has_scan(number) { return }
+    @sent.push(number)
+    block.confirm()
+  }
+}
+
+// A write fails, perhaps partway. The issuer stops, and gives back the rest if it still can.
+pub fn History.fail_write(edit self, can_save: Bool) {
+  var block = copy @block else return
+  number = block.peek() else return
+  if @ledger.has_scan(number) { return }
+
+  block.advance()
+  if can_save { @ledger.settle(block) }
+  @sent.push(number)
+  @block = none
+}

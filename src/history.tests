@@ -1,0 +1,113 @@
+// The proofs about a History only count if the program behaves like one. So this takes the real
+// commands and a History through the same events, and compares their output and ledgers.
+import server/scenarios {
+  CommandResult, HostProcess, becomes_true, power_loss, set_disk_fault, start_command, wait,
+}
+import ./scenes { cartons, numbers_in, saved_ledger, with_acme }
+
+type Few = Int where 1 <= it <= 9
+type Event = pack(Few) | idle | stop | kill | power_cut | fail_write | scan(Few) | allow(Few)
+type Events = List<Event> where it.size <= 12
+
+type Twin { history: History, issuer: HostProcess? = none }
+
+// Two short ranges come first, so that most histories cross from one range to the next.
+fn Twin.new() -> Twin {
+  var history = History(8)
+  expect cartons("customer sol --allowance 8") == CommandResult {}
+  for span in [
+    Span { first: 30, end: 33 },
+    Span { first: 33, end: 39 },
+    Span { first: 40, end: 999 },
+  ] {
+    history.add_range(span)
+    expect cartons("add sol {span.first} {span.end - 1}") == CommandResult {}
+  }
+
+  Twin { history }
+}
+
+fn Twin.running_issuer(edit self) -> HostProcess {
+  if @issuer is some(issuer) { return issuer }
+  @history.recover()
+  issuer = start_command("-d plant issue sol")
+  @issuer = issuer
+  issuer
+}
+
+// A block's size depends on timing, so the history takes that from the program.
+fn Twin.renew(edit self) {
+  size = saved_ledger("sol").reserved_count()
+  @history.renew(Pace { cartons: size, packing: 100s, saving: 1s })
+}
+
+fn Twin.pack(edit self) {
+  issuer = @running_issuer()
+  count = issuer.stdout().lines().size
+  issuer.type_text("\n")
+  expect becomes_true(5s, () => issuer.stdout().lines().size > count)
+  [number] = numbers_in(issuer.stdout())[count..] else panic("one line gets one number")
+
+  sent = @history.sent.size
+  while @history.sent.size == sent {
+    if @history.block?.peek() is none { @renew() }
+    @history.hand_out()
+  }
+
+  expect @history.sent.last() == number
+}
+
+fn Twin.apply(edit self, event: Event) {
+  match event {
+    :pack(count) => for _ in 0..count { @pack() }
+    :idle => {
+      wait(1m)
+      @history.release()
+    }
+    :stop => if @issuer.take() is some(issuer) {
+      issuer.close_input()
+      expect issuer.wait_for_exit(5s) == 0
+      @history.release()
+      @history.crash()
+    }
+    :kill | :power_cut => if @issuer.take() is some(issuer) {
+      if event is :kill { issuer.signal(:kill) } else { power_loss() }
+      @history.crash()
+    }
+    :fail_write => if @history.block?.peek() is some(next) and not @history.ledger.has_scan(next) {
+      issuer = @issuer.take() else panic("a block has an issuer")
+      issuer.close_output()
+      issuer.type_text("\n")
+      expect issuer.wait_for_exit(5s) == 1
+      @history.fail_write(can_save: true)
+    }
+    :scan(offset) => {
+      number = (@history.sent.last() else 30) + offset - 4
+      expect cartons("scan sol", "{number}").exit_code != 1
+      @history.scan([number])
+    }
+    :allow(allowance) => {
+      exit_code = cartons("customer sol --allowance {allowance}").exit_code
+      @history.set_allowance(allowance) catch _ {}
+      expect (exit_code == 0) == (@history.ledger.allowance == allowance)
+    }
+  }
+}
+
+fn compare(events: [Event]) {
+  with_acme(() => {
+    var twin = Twin()
+    set_disk_fault(:slow(5ms), optional: true)
+    for event in events {
+      twin.apply(event)
+      expect saved_ledger("sol") == twin.history.ledger
+    }
+  })
+}
+
+test "the program does what a history does" (events: Events) with scenarios { compare(events) }
+
+test "the program and a history agree wherever an issuer is interrupted" with scenarios {
+  ending = each(Event.idle, Event.stop, Event.kill, Event.power_cut, Event.fail_write)
+  compare([:pack(each(2, 3, 9)), :pack(each(1, 9)), :scan(6), ending, :allow(3), :pack(9)])
+}
