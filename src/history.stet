@@ -9,10 +9,15 @@ import ./ledger { Allowance, Ledger }
 import ./numbers { Serial, Span }
 import ./sizing { Pace }
 
+// The numbers that one crash or failed write put at risk, and the allowance at that time.
+pub data Loss { numbers: Span, allowance: Allowance }
+
 pub type History {
-  pub readonly ledger: Ledger,           // what's on the disk
-  pub readonly block: Block? = none,     // what the issuer has in memory
-  pub readonly sent: List<Serial> = [],  // each number that was written, even in part
+  pub readonly ledger: Ledger,              // what's on the disk
+  pub readonly block: Block? = none,        // what the issuer has in memory
+  pub readonly sent: List<Serial> = [],     // each number that was written, even in part
+  pub readonly printed: List<Serial> = [],  // those that were written whole
+  pub readonly losses: List<Loss> = [],
 }
   // No number is issued twice.
   claim every i in 0..@sent.size {
@@ -27,6 +32,32 @@ pub type History {
   claim every n in @sent { @ledger.is_supplied(n) }
   claim if @block is some(block) { @ledger.has_block(block) }
 
+  // Only a crash or a failed write wastes a number, and each wastes no more than the allowance.
+  claim every n: Serial {
+    if @ledger.is_spent(n) {
+      @printed.has(n) or @ledger.is_scanned(n) or is_lost(@losses, n)
+    }
+  }
+  claim every loss in @losses { loss.numbers.size() <= loss.allowance }
+  claim every method except [crash, recover, fail_write] { @losses == old @losses }
+  claim every method {
+    @losses == old @losses or any loss in @losses {
+      @losses == old @losses + [loss] and loss.allowance == old @ledger.allowance
+    }
+  }
+
+  // What's reserved is the running issuer's, or else a crash has lost it.
+  claim every n: Serial {
+    if @ledger.is_reserved(n) { is_held(@block, n) or is_lost(@losses, n) }
+  }
+
+  // The issuer passes a number only by printing it, or because it was scanned.
+  claim if @block is some(block) {
+    every n in block.reserved.first..block.next { @printed.has(n) or @ledger.is_scanned(n) }
+  }
+
+  claim every n in @printed { @sent.has(n) }
+
   // Nothing that went out is forgotten, and no number goes out once it's recorded as scanned.
   claim every method {
     (old @sent).is_prefix_of(@sent)
@@ -35,6 +66,14 @@ pub type History {
 
 spec fn is_ahead(block: Block?, n: Int) -> Bool {
   block is some(held) and held.next <= n < held.reserved.end
+}
+
+spec fn is_held(block: Block?, n: Int) -> Bool {
+  block is some(held) and held.reserved.first <= n < held.reserved.end
+}
+
+spec fn is_lost(losses: [Loss], n: Int) -> Bool {
+  any loss in losses { loss.numbers.first <= n < loss.numbers.end }
 }
 
 pub fn History.new(allowance: Allowance) -> History { History { ledger: Ledger(allowance) } }
@@ -48,11 +87,14 @@ pub fn History.set_allowance(edit self, allowance: Allowance) { @ledger.set_allo
 pub fn History.scan(edit self, numbers: [Serial]) { @ledger.record_scans(numbers) }
 
 // A kill, a power cut or a failure ends the issuer, and its block is forgotten.
-pub fn History.crash(edit self) { @block = none }
+pub fn History.crash(edit self) {
+  block = @block.take() else return
+  @losses.push(Loss { numbers: block.reserved, allowance: @ledger.allowance })
+}
 
 // An issuer starts. It has the lock, so any other has ended.
 pub fn History.recover(edit self) {
-  @block = none
+  @crash()
   @ledger.abandon()
 }
 
@@ -82,6 +124,7 @@ pub fn History.hand_out(edit self) {
     block.advance()
     if @ledger.has_scan(number) { return }
     @sent.push(number)
+    @printed.push(number)
     block.confirm()
   }
 }
@@ -95,5 +138,7 @@ pub fn History.fail_write(edit self, can_save: Bool) {
   block.advance()
   if can_save { @ledger.settle(block) }
   @sent.push(number)
+  numbers = if can_save { Span { first: number, end: number + 1 } } else { block.reserved }
+  @losses.push(Loss { numbers, allowance: @ledger.allowance })
   @block = none
 }

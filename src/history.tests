@@ -68,7 +68,7 @@ fn Twin.apply(edit self, event: Event) {
       issuer.close_input()
       expect issuer.wait_for_exit(5s) == 0
       @history.release()
-      @history.crash()
+      @history.crash()  // It holds nothing by now.
     }
     :kill | :power_cut => if @issuer.take() is some(issuer) {
       if event is :kill { issuer.signal(:kill) } else { power_loss() }
