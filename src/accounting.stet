@@ -6,7 +6,7 @@ pub type Category = shipped | issued | doubtful | untouched
 pub data Piece { numbers: Span, category: Category }
 
 // What each category means, one number at a time.
-spec fn category_of(range: Range, n: Int) -> Category {
+pub spec fn category_of(range: Range, n: Int) -> Category {
   if range.scanned.holds(n) { return :shipped }
   if n >= range.next { return :untouched }
   if n >= range.settled and has_no_scan(range, n, range.next) { return :doubtful }
@@ -41,6 +41,10 @@ spec fn is_right(range: Range, piece: Piece) -> Bool {
 pub fn divide(range: Range) -> List<Piece> {
   claim cover_exactly(result, range.numbers.first, range.numbers.end)
   claim every piece in result { is_right(range, piece) }
+  claim every piece in result {
+    range.numbers.first <= piece.numbers.first and piece.numbers.end <= range.numbers.end
+  }
+
   claim result.sum(piece => piece.numbers.size()) == range.numbers.size()
 
   var pieces = List<Piece>(), at: Bound = range.numbers.first

@@ -4,9 +4,11 @@
 //
 // Saves take turns and are all or nothing, so each is one event. A save that fails or is cut off is
 // a `crash`, either before that event or after it. history.tests checks that the program agrees.
+import ./accounting { Piece }
 import ./block { Block }
 import ./ledger { Allowance, Ledger }
 import ./numbers { Serial, Span }
+import ./range { Range }
 import ./sizing { Pace }
 
 // The numbers that one crash or failed write put at risk, and the allowance at that time.
@@ -17,7 +19,11 @@ pub type History {
   pub readonly block: Block? = none,        // what the issuer has in memory
   pub readonly sent: List<Serial> = [],     // each number that was written, even in part
   pub readonly printed: List<Serial> = [],  // those that were written whole
+  pub readonly shipped: List<Serial> = [],  // the customer's numbers that the dock has scanned
   pub readonly losses: List<Loss> = [],
+
+  // A stray is a number in a reserved or abandoned block that its issuer hadn't sent.
+  pub readonly has_stray_scan: ProofOnly<Bool> = proof_only(false),
 }
   // No number is issued twice.
   claim every i in 0..@sent.size {
@@ -30,7 +36,15 @@ pub type History {
   }
 
   claim every n in @sent { @ledger.is_supplied(n) }
+  claim every n in @printed { @sent.has(n) }
+  claim every n: Serial { @ledger.is_scanned(n) == @shipped.has(n) }
   claim if @block is some(block) { @ledger.has_block(block) }
+
+  // Nothing that went out is forgotten, and no number goes out once it's recorded as scanned.
+  claim every method {
+    (old @sent).is_prefix_of(@sent)
+      and every i in (old @sent).size..@sent.size { not (old @ledger).is_scanned(@sent[i]) }
+  }
 
   // Only a crash or a failed write wastes a number, and each wastes no more than the allowance.
   claim every n: Serial {
@@ -53,15 +67,30 @@ pub type History {
 
   // The issuer passes a number only by printing it, or because it was scanned.
   claim if @block is some(block) {
-    every n in block.reserved.first..block.next { @printed.has(n) or @ledger.is_scanned(n) }
+    every n in block.reserved.first..block.next {
+      @ledger.is_scanned(n) or (@printed.has(n) and n < block.delivered)
+    }
   }
 
-  claim every n in @printed { @sent.has(n) }
+  // All that's in doubt was lost, and all else that's spent went out.
+  claim every n: Serial {
+    if @ledger.is_spent(n) and not @ledger.is_scanned(n) {
+      if @ledger.are_abandoned(n, n) { is_lost(@losses, n) } else { @printed.has(n) }
+    }
+  }
 
-  // Nothing that went out is forgotten, and no number goes out once it's recorded as scanned.
-  claim every method {
-    (old @sent).is_prefix_of(@sent)
-      and every i in (old @sent).size..@sent.size { not (old @ledger).is_scanned(@sent[i]) }
+  // A block goes out in order, which is why a scan vouches for the numbers below it.
+  claim every high in @sent {
+    every low: Serial {
+      if low < high and share_block(@ledger, low, high) {
+        @printed.has(low) or @ledger.is_scanned(low)
+      }
+    }
+  }
+
+  // No scan from before a block was reserved ends up inside it.
+  claim @has_stray_scan or every n: Serial {
+    if @ledger.is_scanned(n) and share_block(@ledger, n, n) { @sent.has(n) }
   }
 
 spec fn is_ahead(block: Block?, n: Int) -> Bool {
@@ -76,6 +105,10 @@ spec fn is_lost(losses: [Loss], n: Int) -> Bool {
   any loss in losses { loss.numbers.first <= n < loss.numbers.end }
 }
 
+spec fn share_block(ledger: Ledger, low: Int, high: Int) -> Bool {
+  ledger.are_reserved(low, high) or ledger.are_abandoned(low, high)
+}
+
 pub fn History.new(allowance: Allowance) -> History { History { ledger: Ledger(allowance) } }
 
 pub fn History.add_range(edit self, added: Span) {
@@ -84,7 +117,13 @@ pub fn History.add_range(edit self, added: Span) {
 
 pub fn History.set_allowance(edit self, allowance: Allowance) { @ledger.set_allowance(allowance) }
 
-pub fn History.scan(edit self, numbers: [Serial]) { @ledger.record_scans(numbers) }
+pub fn History.scan(edit self, numbers: [Serial]) {
+  @has_stray_scan = proof_only(
+    @has_stray_scan or any n in numbers { share_block(@ledger, n, n) and not @sent.has(n) }
+  )
+  @shipped.append(numbers.filter(n => @ledger.ranges.any(range => range.numbers.has(n))))
+  @ledger.record_scans(numbers)
+}
 
 // A kill, a power cut or a failure ends the issuer, and its block is forgotten.
 pub fn History.crash(edit self) {
@@ -141,4 +180,36 @@ pub fn History.fail_write(edit self, can_save: Bool) {
   numbers = if can_save { Span { first: number, end: number + 1 } } else { block.reserved }
   @losses.push(Loss { numbers, allowance: @ledger.allowance })
   @block = none
+}
+
+// The report is true of what happened.
+pub proof fn report_is_true(history: History, range: Range, piece: Piece, n: Serial) {
+  require history.ledger.ranges.has(range)
+  require accounting.divide(range).has(piece), piece.numbers.has(n)
+  claim (piece.category == :shipped) == history.shipped.has(n)
+  claim if piece.category == :issued { history.printed.has(n) or history.has_stray_scan }
+  claim if piece.category == :doubtful { is_held(history.block, n) or is_lost(history.losses, n) }
+  claim if piece.category == :untouched { not history.sent.has(n) }
+
+  prove accounting.category_of(range, n) == piece.category
+  prove history.ledger.is_scanned(n) == range.scanned.holds(n)
+
+  if piece.category == :issued { issued_is_vouched_for(history.ledger, range, n) }
+}
+
+// A number counts as issued if it was never in doubt, or there's a scan above it in its block.
+proof fn issued_is_vouched_for(ledger: Ledger, range: Range, n: Serial) {
+  require ledger.ranges.has(range), range.numbers.has(n)
+  require accounting.category_of(range, n) == :issued
+  claim (ledger.is_spent(n) and not ledger.are_abandoned(n, n)) or any high: Serial {
+    n < high and ledger.is_scanned(high) and share_block(ledger, n, high)
+  }
+
+  if range.scanned.span_from(n) is some(seen) {
+    prove ledger.is_scanned(seen.first) and n < seen.first
+    prove if n >= range.settled { ledger.are_reserved(n, seen.first) }
+    prove every span in range.abandoned.spans {
+      if span.has(n) { ledger.are_abandoned(n, seen.first) }
+    }
+  }
 }

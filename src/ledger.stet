@@ -205,6 +205,17 @@ pub fn Ledger.renew(edit self, finished: Block?, pace: Pace) -> Block? {
       }
   }
 
+  claim if succeeds and finished is some(block) {
+    every n in block.reserved.first..block.next { @is_spent(n) }
+  }
+
+  // Afterward, only the new block is reserved.
+  claim if succeeds {
+    every n: Serial {
+      @is_reserved(n) == (result is some(block) and block.reserved.has(n))
+    }
+  }
+
   if finished is some(block) { @settle(block) }
   if @reserved_count() > 0 { fail Refusal.reservation_lost }
   @reserve(sizing.block_size(pace, @available_count()))
