@@ -93,6 +93,11 @@ spec fn Ledger.spent_count(self) -> Int {
   @ranges.sum(range => range.settled - range.numbers.first)
 }
 
+spec fn Ledger.reserves_only(self, held: Block?) -> Bool {
+  (if held is some(block) { @has_block(block) })
+    and every i, range in @ranges { range.settled == range.next or held?.range_index == i }
+}
+
 // Whether all that was spent or scanned in an earlier ledger still is.
 pub spec fn Ledger.follows(self, earlier: Ledger) -> Bool {
   every n: Serial {
@@ -207,6 +212,14 @@ pub fn Ledger.renew(edit self, finished: Block?, pace: Pace) -> Block? {
 
   claim if succeeds and finished is some(block) {
     every n in block.reserved.first..block.next { @is_spent(n) }
+  }
+
+  // It's only refused if the reservation isn't the issuer's, and only runs out when all is used.
+  claim if (old self).reserves_only(finished) { succeeds }
+  claim if succeeds and result is none {
+    every n: Serial {
+      if @is_supplied(n) { @is_spent(n) or @is_scanned(n) }
+    }
   }
 
   // Afterward, only the new block is reserved.
