@@ -207,9 +207,5 @@ proof fn issued_is_vouched_for(ledger: Ledger, range: Range, n: Serial) {
 
   if range.scanned.span_from(n) is some(seen) {
     prove ledger.is_scanned(seen.first) and n < seen.first
-    prove if n >= range.settled { ledger.are_reserved(n, seen.first) }
-    prove every span in range.abandoned.spans {
-      if span.has(n) { ledger.are_abandoned(n, seen.first) }
-    }
   }
 }

@@ -61,8 +61,6 @@ pub fn SpanSet.first_gap(self, bounds: Span) -> Span {
 
   var first = bounds.first
   while @span_from(first) is some(span) and span.first < bounds.end and first < bounds.end {
-    invariant every n in bounds.first..first { @holds(n) }
-
     if first < span.first { return Span { first, end: span.first } }
     first = min(span.end, bounds.end)
   }
