@@ -51,7 +51,7 @@ pub fn run(store: Store, count: Int?) {
   claim never uses Stdout except [deliver]
   claim never uses deliver except [Issuer.hand_out]
 
-  // Only the holder of the lock changes the ledger, and it first abandons what a dead one held.
+  // It takes the lock before it changes the ledger, and first abandons what a dead issuer held.
   claim before Store.change(_, _) { Store.lock_for_issuing returned _ }
   claim before Issuer.serve(_, _) { recover returned _ }
 
@@ -129,13 +129,25 @@ fn Issuer.hand_out(edit self) {
         and not fresh.is_scanned(number))
   }
 
-  // No other number is skipped.
+  // It carries on from where the last call stopped, unless it has a new block.
+  claim before deliver(_, number) {
+    Issuer.renew returned _
+      or (old @block is some(held) and held.next <= number < held.reserved.end)
+  }
+
+  claim every deliver(block, _) returned _ { @block == block }
+
+  // Only a scanned number is skipped.
   claim before skip(block) { last Ledger.has_scan(_, block.next) returned true }
   claim never uses Block.advance except [deliver, skip]
   claim deliver.calls.size <= 1
 
   while not tasks.is_canceled() {
     invariant @is_backed(old @block)
+    invariant Issuer.renew returned _
+      or if @block is some(block) {
+        old @block is some(held) and held.reserved == block.reserved and held.next <= block.next
+      }
 
     if not @store.is_current(@snapshot) { @reload() }
     if edit @block is some(block) and block.peek() is some(number) {

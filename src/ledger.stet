@@ -214,6 +214,22 @@ pub fn Ledger.renew(edit self, finished: Block?, pace: Pace) -> Block? {
     every n in block.reserved.first..block.next { @is_spent(n) }
   }
 
+  // It spends only what the finished block passed or the dock has seen, and doubts only the former.
+  claim if succeeds {
+    every n: Serial {
+      if @is_spent(n) and not (old self).is_spent(n) and not @is_scanned(n) {
+        finished is some(block) and block.reserved.first <= n < block.next
+      }
+    }
+  }
+
+  claim if succeeds {
+    every n: Serial {
+      @are_abandoned(n, n)
+        == ((old self).are_abandoned(n, n) or (finished is some(block) and block.doubtful().has(n)))
+    }
+  }
+
   // It's only refused if the reservation isn't the issuer's, and only runs out when all is used.
   claim if (old self).reserves_only(finished) { succeeds }
   claim if succeeds and result is none {

@@ -5,13 +5,18 @@ import io
 import sockets
 import ./dock { Batch }
 import ./issuer
-import ./ledger { Allowance }
+import ./ledger { Allowance, Ledger }
 import ./numbers { Serial, Span }
 import ./report
 import ./store { Customer, Store }
 
 // There's no other way to write a ledger.
 claim never uses files except [files.read, Store.change, Store.create, Store.lock_for_issuing]
+
+// No other command opens or ends a reservation.
+claim never uses Ledger.reserve except [issuer.run]
+claim never uses Ledger.settle except [issuer.run]
+claim never uses Ledger.abandon except [issuer.run]
 
 // Issues carton numbers from customers' ranges, and never the same one twice.
 data Options {
