@@ -9,6 +9,8 @@
   second is refused, since one power cut would waste both reservations.
 - **Who guards against an old copy of the data?** We assume that the plant does. A ledger that's
   restored from a backup, or copied to a second machine, doesn't know what was issued since.
+- **What if a scan is recorded while that very number is being written?** The number still goes out.
+  To stop it, the dock would have to wait for every write, and so for a line that has stalled.
 
 ## Rules that must always hold
 1. No number is issued twice, even if the scans suggest that it went unused.
@@ -29,3 +31,5 @@
 - A number that's scanned again is listed, but isn't an error, since a file may be recorded twice.
 - A scan can't be undone. One of an untouched number counts as shipped, and that number is skipped.
 - A scan inside a reserved or abandoned block is taken to be of a label that its issuer handed out.
+  One from before the block was reserved vouches for nothing, so no block is reserved around it.
+- A running issuer stops if the ledger has lost its reservation, or its place while it was idle.

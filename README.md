@@ -33,7 +33,8 @@ recorded but some were unreadable, never issued, or outside the customer's range
 The issuer saves a block of numbers to the disk, and then hands them out from memory. It times the
 packing and the saving, and sizes the next block so that saving takes about 1% of the time. A block
 has at least one number. Beyond that, it's never more than the customer's allowance, a twentieth of
-what's left, or twice the last block. It stops below any number that the dock has already scanned.
+what's left, or twice the last block. It stops below any number that the dock has already scanned,
+so scans of numbers that were never issued cost extra saves.
 
 At the end of its input, at SIGINT, SIGTERM or SIGHUP, or after ten idle seconds, it gives back the
 rest of its block. After a kill, the next issuer abandons the whole block (`issue acme -n 0` does
@@ -53,20 +54,53 @@ gone out since, by `issue -n`, and throw those away.
 
 ## What's proved
 
-- No change to a ledger makes a spent number usable again or forgets a scan, and scans free nothing.
-- A new block has only numbers that the customer supplied and that aren't spent. Giving a block back
-  spends all that the issuer had moved past, and abandoning it spends all of it.
-- The issuer gets new numbers only after a save has succeeded. It moves past each number that it
-  writes, even in part, and a block never moves back.
-- A ledger never has more reserved than the allowance, and abandoning spends no more than that.
-- The pieces that a range is divided into cover it with no gap or overlap, every number is in the
-  category that the ledger implies, and the four totals add up to the range's size.
+**Of every history.** src/history.stet runs the real ledger and block code through any series of
+reservations, clean stops, crashes, failed writes, scans, new ranges and changes of allowance.
+
+- No number goes out twice. Each is the customer's, and was reserved before it went out.
+- No number goes out after it's been recorded as scanned.
+- Only a crash or a failed write wastes numbers, and each wastes no more than the allowance then.
+- In the report, the shipped numbers are just the scanned ones, an untouched one never went out, and
+  a doubtful one is still reserved or was left by a crash or a failed write.
+- An issued one did go out. This alone depends on the dock: it's proved only as long as nobody has
+  scanned a number in a reserved or abandoned block that its issuer hadn't handed out.
+
+**Of the program itself.**
+
+- No command's save makes a spent number usable again or forgets a scan. Only the issuer opens or
+  ends a reservation, and registering a customer never replaces a ledger.
+- A saved ledger's bytes read back as the same ledger.
+- The issuer takes its lock and abandons any open block before it starts. It prints a number only
+  from a block that's in its latest save, after that save has succeeded, and moves past each number
+  that it writes, even in part.
+- Each time a number is asked for, the issuer checks that its copy of the ledger is current or reads
+  it again. It prints no number that this copy has as scanned, and skips no other.
+- A new block has only numbers that the customer supplied, and that aren't spent or scanned. The
+  ledger says that none are left only when all of them are spent or scanned.
+- Abandoning a block puts just that block in doubt. Giving one back does that only to numbers that
+  the issuer passed without a whole write, and frees just those that it hadn't reached.
+- The pieces that a range is divided into cover it with no gap or overlap, and the four totals add
+  up to the range's size.
+
+## Where the proofs stop
+
+- A history assumes one issuer at a time, and saves that take turns, are all or nothing, and last.
+  Those come from locks and syncs, which are only tested. It also assumes that nobody puts back an
+  old ledger.
+- That the commands take just the steps of a history is tested, by comparing the two in
+  src/history.tests.
+- A scan that's recorded after the issuer has looked at the ledger doesn't stop that one number,
+  even if its write is waiting on a full pipe. A history counts it as coming after the write.
+- That the issuer can tell its copy is out of date, from the file's identity, is only tested.
+- The proofs don't rule out a panic. One counts as a crash.
 
 ## What's only tested
 
-- That those steps join up across runs: locks, syncs, signals, and recovery at startup. Simulated
-  runs have kills, power cuts, failing disks and commands at once, and test/kills.py has real kills.
-- That scanned numbers are skipped, that blocks follow the packing speed, and the text that's read
-  and printed.
+- Locks, syncs and signals. Simulated runs have kills, power cuts and failing disks, including at
+  the step from one range to the next and while scans are being recorded. The scripts in test/ kill
+  real issuers and docks. Power cuts are only simulated.
+- That each request gets a number, that blocks follow the packing speed, and that a running issuer
+  stops if an old ledger has lost its reservation.
+- The text of commands, scans and reports.
 
 A ledger's checksum and its consistency are checked each time it's read.
