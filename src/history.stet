@@ -140,6 +140,20 @@ pub fn History.recover(edit self) {
 pub fn History.renew(edit self, pace: Pace) {
   var ledger = copy @ledger
   @block = ledger.renew(@block, pace)
+
+  // Nothing in the new block has gone out, so it's in order so far.
+  prove every n in @sent { ledger.is_spent(n) and not ledger.is_reserved(n) }
+
+  // A finished block adds no doubt, since all that it passed was printed or scanned.
+  prove every n: Serial {
+    if ledger.are_abandoned(n, n) and not @ledger.is_scanned(n) { @ledger.are_abandoned(n, n) }
+  }
+
+  prove every n: Serial {
+    if @ledger.are_abandoned(n, n) { @ledger.is_spent(n) }
+  }
+
+  prove every n: Serial { ledger.is_scanned(n) == @ledger.is_scanned(n) }
   @ledger = ledger
 }
 

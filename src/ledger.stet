@@ -224,9 +224,12 @@ pub fn Ledger.renew(edit self, finished: Block?, pace: Pace) -> Block? {
   }
 
   claim if succeeds {
-    every n: Serial {
-      @are_abandoned(n, n)
-        == ((old self).are_abandoned(n, n) or (finished is some(block) and block.doubtful().has(n)))
+    every low: Serial {
+      every high: Serial {
+        @are_abandoned(low, high)
+          == ((old self).are_abandoned(low, high)
+            or (finished is some(block) and block.delivered <= low <= high < block.next))
+      }
     }
   }
 
