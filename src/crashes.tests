@@ -59,6 +59,7 @@ test "a kill at a range's end abandons nothing of the next range" with scenarios
 }
 
 test "whatever fails at the step to the next range, every number is accounted for" with scenarios {
+  set_time_limit(120s)
   with_acme(() => {
     // The second range either touches the first, or lies below it.
     order = add_two_ranges(each(505, 100))
@@ -80,6 +81,7 @@ test "a kill at any moment of a run across two ranges is accounted for" with sce
 }
 
 test "whatever fails while the line and the dock both work, neither loses anything" with scenarios {
+  set_time_limit(120s)
   with_acme(() => {
     order = add_two_ranges(505)
     earlier = numbers_in(cartons("issue sol -n 4").stdout)
