@@ -64,6 +64,15 @@ test "a fast line gets small blocks when few numbers are left" with scenarios {
   })
 }
 
+test "numbers that the dock has already seen don't count as left" with scenarios {
+  with_acme(() => {
+    labeled_elsewhere = List.filled_by(885, i => "{115 + i}")
+    expect cartons("scan acme", labeled_elsewhere.join("\n")).exit_code == 3
+    issuer_in_mid_block().signal(:kill)
+    expect cartons("issue acme -n 1").stdout == "109\n"
+  })
+}
+
 test "a signal to stop wastes nothing" with scenarios {
   with_acme(() => {
     issuer = issuer_in_mid_block()
