@@ -1,7 +1,8 @@
 // Compares the ledger and its report with a plain model that keeps a record for every number.
 import ./accounting { Category }
 import ./ledger { Ledger }
-import ./numbers { Span }
+import ./numbers { Serial, Span }
+import ./sizing { Pace }
 
 type Few = Int where 1 <= it <= 7
 type Number = Int where 0 <= it < 40
@@ -75,5 +76,41 @@ test "the report matches a model of every number" (events: List<Event>) {
       expected: List<Category> = if 3 <= n < 33 { [model.category(n)] } else { [] }
       expect reported == expected
     }
+  }
+}
+
+type Position = Int where 0 <= it < 400
+type Length = Int where 0 <= it <= 150
+
+// The dock sees a run of numbers, anywhere, and then the line takes a block and uses some of it.
+data Round { first_scan: Position, scans: Length, cartons: Few }
+
+test "a fast line's block is a twentieth of the numbers that can still go out" (
+  rounds: List<Round>,
+) {
+  var ledger = Ledger(1000)
+  ledger.add_range(Span { first: 200, end: 400 })
+  ledger.add_range(Span { first: 0, end: 150 })
+  var usable = List.filled_by(200, i => 200 + i) + List.filled_by(150, i => i)
+  for round in rounds {
+    scans: List<Serial> = List.filled_by(round.scans, i => round.first_scan + i)
+    ledger.record_scans(scans)
+    usable.retain(number => not scans.has(number))
+
+    reserved = ledger.renew(none, Pace { cartons: 1000 })
+    expect reserved?.reserved.first == usable.first()
+    var block = copy reserved else return
+
+    // It stops short only at a gap in those numbers.
+    share = usable[..max(1, usable.size / 20)]
+    expect block.reserved.size() == share.count(n => share.find(n) == n - share[0])
+
+    for _ in 0..min(round.cartons, block.reserved.size()) {
+      block.advance()
+      block.confirm()
+      _ = usable.remove(0)
+    }
+
+    ledger.settle(block)
   }
 }
