@@ -140,7 +140,7 @@ pub fn Ledger.set_allowance(edit self, allowance: Allowance) {
 }
 
 pub fn Ledger.reserved_count(self) -> Int { @ranges.sum(range => range.next - range.settled) }
-pub fn Ledger.available_count(self) -> Int { @ranges.sum(range => range.available().size()) }
+fn Ledger.untouched_count(self) -> Int { @ranges.sum(range => range.untouched_count()) }
 
 // Reserves up to `wanted` numbers from the oldest range that has any left. Whatever is wanted, the
 // allowance is the limit.
@@ -250,7 +250,7 @@ pub fn Ledger.renew(edit self, finished: Block?, pace: Pace) -> Block? {
 
   if finished is some(block) { @settle(block) }
   if @reserved_count() > 0 { fail Refusal.reservation_lost }
-  @reserve(sizing.block_size(pace, @available_count()))
+  @reserve(sizing.block_size(pace, @untouched_count()))
 }
 
 pub fn Ledger.check_block(self, block: Block) {

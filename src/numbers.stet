@@ -52,6 +52,11 @@ pub fn SpanSet.has(self, number: Int) -> Bool {
   @span_from(number) is some(span) and span.has(number)
 }
 
+// How many of the set's numbers are `first` or higher.
+pub fn SpanSet.count_from(self, first: Bound) -> Int {
+  @spans.sum(span => max(span.end, first) - max(span.first, first))
+}
+
 // The first run of numbers in `bounds` that the set doesn't have. It's empty if there's none.
 pub fn SpanSet.first_gap(self, bounds: Span) -> Span {
   claim bounds.first <= result.first and result.end <= bounds.end

@@ -45,6 +45,9 @@ pub fn Range.new(span: Span) -> Range {
 
 pub fn Range.reserved(self) -> Span { Span { first: @settled, end: @next } }
 
+// How many fresh numbers the dock hasn't seen.
+pub fn Range.untouched_count(self) -> Int { @numbers.end - @next - @scanned.count_from(@next) }
+
 // The first run of fresh numbers that the dock hasn't seen.
 fn Range.first_run(self) -> Span { @scanned.first_gap(Span { first: @next, end: @numbers.end }) }
 
