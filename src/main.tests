@@ -1,7 +1,8 @@
 // These tests run the real main on a simulated machine.
 import codec
 import server/scenarios {
-  CommandResult, check_all_or_nothing, check_concurrent, read_file_bytes, run_command, write_file,
+  CommandResult, check_all_or_nothing, check_concurrent, main_host, read_file_bytes, run_command,
+  write_file,
 }
 import ./scenes { cartons, listing, refusal, with_acme }
 
@@ -50,6 +51,17 @@ test "a damaged ledger is neither used nor replaced" (position: u8, is_cut: Bool
     expect cartons("customer acme --allowance 8") == damaged
     expect cartons("issue acme -n 1") == damaged
     expect cartons("report") == CommandResult { ..damaged, stdout: "sol: allowance 1 per crash\n" }
+  })
+}
+
+test "a customer's folder that can't be opened doesn't keep the others out of the report"
+    with scenarios {
+  with_acme(() => {
+    others = cartons("report").stdout
+    expect cartons("customer abc --allowance 1") == CommandResult {}
+    main_host().edit_disk(disk => { disk.denied = ["plant/abc/ledger"] })
+    denied = refusal(`"plant/abc/ledger": access is denied`)
+    expect cartons("report") == CommandResult { ..denied, stdout: others }
   })
 }
 
