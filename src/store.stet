@@ -22,11 +22,13 @@ pub fn Store.new(data: Path, customer: Customer) -> Store {
   Store { customer, folder: "{data}/{customer}" }
 }
 
+// Includes any customer whose ledger can't be looked up, so that loading it says what's wrong.
 pub fn Store.list(data: Path) -> List<Store> {
   var stores = List<Store>()
   for name in io.list_names(data) {
     store = Store(data, Customer.of(name) else continue)
-    if io.stat(store.path()) is not none { stores.push(store) }
+    may_have_ledger = io.exists(store.path()) catch _ { true }
+    if may_have_ledger { stores.push(store) }
   }
 
   stores
