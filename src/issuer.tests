@@ -137,6 +137,35 @@ test "a running issuer stops if an old ledger is put back" with scenarios {
   })
 }
 
+test "an issuer that's waiting for its first request notices an old ledger" with scenarios {
+  with_acme(() => {
+    backup = read_file_bytes("plant/acme/ledger") else panic("acme has a ledger")
+    expect cartons("issue acme -n 1").stdout == "100\n"
+    issuer = start_command("-d plant issue acme")
+    wait(1s)
+    write_file("plant/acme/ledger", backup)
+    issuer.type_text("\n")
+    exit_code = issuer.wait_for_exit(5s)
+    expect issuer.stdout() == ""
+    expect exit_code == 1 and issuer.stderr().contains("may be an old copy")
+  })
+}
+
+test "a running issuer notices an old ledger that lacks only a scan" with scenarios {
+  with_acme(() => {
+    issuer = issuer_in_mid_block()
+    backup = read_file_bytes("plant/acme/ledger") else panic("acme has a ledger")
+    expect cartons("scan acme", "115").exit_code == 3
+    ask(issuer, 1)
+    write_file("plant/acme/ledger", backup)
+    issuer.type_text("\n".repeat(6))
+    exit_code = issuer.wait_for_exit(5s)
+    expect numbers_in(issuer.stdout()).last() == 109
+    expect exit_code == 1 and issuer.stderr().contains("may be an old copy")
+    expect listing() == "issued 100-109, untouched 110-999"
+  })
+}
+
 test "nothing is issued if it can't be saved" with scenarios {
   with_acme(() => {
     set_disk_fault(each(:full, :error))
