@@ -18,6 +18,8 @@ type Issuer {
   saving: Duration = 0s,  // how long the block took to save
   saved_at: MonotonicTime,
 }
+  // It never goes on with a ledger that has lost a spent number or a scan that it has read of.
+  claim every method { @snapshot.ledger.follows(old @snapshot.ledger) }
 
 // Whether the latest save succeeded, and has this block's reservation.
 spec fn is_saved(block: Block) -> Bool {
