@@ -32,4 +32,5 @@
 - A scan can't be undone. One of an untouched number counts as shipped, and that number is skipped.
 - A scan inside a reserved or abandoned block is taken to be of a label that its issuer handed out.
   One from before the block was reserved vouches for nothing, so no block is reserved around it.
-- A running issuer stops if the ledger has lost its reservation, or its place while it was idle.
+- A running issuer stops if the ledger has lost its reservation, its place while it was idle, or any
+  range, spent number or scan that the issuer has read there.

@@ -75,6 +75,7 @@ reservations, clean stops, crashes, failed writes, scans, new ranges and changes
   that it writes, even in part.
 - Each time a number is asked for, the issuer checks that its copy of the ledger is current or reads
   it again. It prints no number that this copy has as scanned, and skips no other.
+- A running issuer takes no copy that has lost a spent number or a scan since the one before it.
 - A new block has only numbers that the customer supplied, and that aren't spent or scanned. The
   ledger says that none are left only when all of them are spent or scanned.
 - Abandoning a block puts just that block in doubt. Giving one back does that only to numbers that

@@ -188,10 +188,12 @@ fn deliver(edit block: Block, number: Serial) {
   }
 }
 
-// Fails if the ledger no longer has the block's reservation.
+// Fails if the ledger no longer has the block's reservation, or something that it had before.
 fn Issuer.reload(edit self) {
-  @snapshot = @store.snapshot()
-  if @block is some(block) { @snapshot.ledger.check_block(block) }
+  fresh = @store.snapshot()
+  if @block is some(block) { fresh.ledger.check_block(block) }
+  if not fresh.ledger.continues(@snapshot.ledger) { fail Refusal.went_back }
+  @snapshot = fresh
 }
 
 // Settles the finished block and reserves the next, in one save.

@@ -41,9 +41,12 @@ pub type Ledger { pub readonly allowance: Allowance, pub readonly ranges: List<R
     }
   }
 
+  // No change makes it look like an old copy to a running issuer.
+  claim every method { @continues(old self) }
+
 pub Ledger is Bytes { is_saved = true }
 
-pub type Refusal = overlaps(Span) | over_allowance | used_up | reservation_lost
+pub type Refusal = overlaps(Span) | over_allowance | used_up | reservation_lost | went_back
 
 pub Refusal is Shown {
   fn text(self) -> LogLine {
@@ -52,6 +55,7 @@ pub Refusal is Shown {
       :over_allowance => "an issuer that's running or was killed holds more numbers than that"
       :used_up => "no numbers are left, so ask the customer for another range"
       :reservation_lost => "the ledger has lost this issuer's reservation, and may be an old copy"
+      :went_back => "the ledger has lost numbers or scans that it had, and may be an old copy"
     }
   }
 }
@@ -257,6 +261,13 @@ pub fn Ledger.check_block(self, block: Block) {
   claim succeeds == @has_block(block)
 
   if @ranges.get(block.range_index)?.reserved() != block.reserved { fail Refusal.reservation_lost }
+}
+
+// Whether this can be a later state of `earlier`, and not an old copy.
+pub fn Ledger.continues(self, earlier: Ledger) -> Bool {
+  claim if result { @follows(earlier) }
+
+  earlier.ranges.all(was => @ranges.any(range => range.continues(was)))
 }
 
 // Gives up what a dead issuer had reserved, since any of it may be on a carton.

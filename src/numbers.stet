@@ -73,6 +73,13 @@ pub fn SpanSet.first_gap(self, bounds: Span) -> Span {
   Span { first, end: bounds.end }
 }
 
+// Equal sets are the usual case, and comparing them saves a search for each span.
+pub fn SpanSet.has_all(self, other: SpanSet) -> Bool {
+  claim result == every n: Serial { @holds(n) or not other.holds(n) }
+
+  @spans == other.spans or other.spans.all(span => @first_gap(span).is_empty())
+}
+
 // Adds a span above all the others. It stays apart from one that it touches.
 pub fn SpanSet.push(edit self, added: Span) {
   proved require added.first < added.end, every span in @spans { span.end <= added.first }

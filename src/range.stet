@@ -45,6 +45,11 @@ pub fn Range.new(span: Span) -> Range {
 
 pub fn Range.reserved(self) -> Span { Span { first: @settled, end: @next } }
 
+// Whether this is the same range, with all that was spent or scanned in `earlier`.
+pub fn Range.continues(self, earlier: Range) -> Bool {
+  @numbers == earlier.numbers and @settled >= earlier.settled and @scanned.has_all(earlier.scanned)
+}
+
 // How many fresh numbers the dock hasn't seen.
 pub fn Range.untouched_count(self) -> Int { @numbers.end - @next - @scanned.count_from(@next) }
 
