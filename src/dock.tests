@@ -1,5 +1,5 @@
 import server/scenarios { CommandResult, check_all_or_nothing, check_concurrent, write_file }
-import ./scenes { cartons, issuer_in_mid_block, listing, with_acme }
+import ./scenes { ask, cartons, issuer_in_mid_block, listing, with_acme }
 
 test "scans account for an abandoned block, and free none of it" with scenarios {
   with_acme(() => {
@@ -79,5 +79,16 @@ test "a scan from before a block was reserved vouches for nothing in it" with sc
     issuer_in_mid_block().signal(:kill)
     _ = cartons("issue acme -n 0")
     expect listing() == "issued 100-106, doubtful 107-111, shipped 112, untouched 113-999"
+  })
+}
+
+test "a scan that the issuer has seen ahead of it vouches for nothing" with scenarios {
+  with_acme(() => {
+    issuer = issuer_in_mid_block()
+    _ = cartons("scan acme", "113")
+    ask(issuer, 1)
+    issuer.signal(:kill)
+    _ = cartons("issue acme -n 0")
+    expect listing() == "issued 100-108, doubtful 109-112, shipped 113, untouched 114-999"
   })
 }
