@@ -47,6 +47,11 @@ spec fn has_spent_reservations() -> Bool {
   }
 }
 
+// Whether the dock has seen nothing from `number` to the end of the block.
+spec fn is_clear(ledger: Ledger, block: Block, number: Serial) -> Bool {
+  every n in number..block.reserved.end { not ledger.is_scanned(n) }
+}
+
 // Issues `count` numbers, or with no count, one for each line of standard input. If it's
 // canceled, it stops between two numbers.
 pub fn run(store: Store, count: Int?) {
@@ -123,12 +128,13 @@ fn Issuer.wait_for_request(edit self, edit requests: io.Reader) -> Bool {
 }
 
 fn Issuer.hand_out(edit self) {
-  // A number that was recorded as scanned before it was asked for isn't handed out.
-  claim before deliver(_, number) {
-    (last Store.is_current(_, seen) returned true and not seen.ledger.is_scanned(number))
+  // No scan from before a number was asked for is of that number, or of a later one in its block,
+  // where a kill would leave it vouching for numbers that never went out.
+  claim before deliver(block, number) {
+    (last Store.is_current(_, seen) returned true and is_clear(seen.ledger, block, number))
       or (last Store.snapshot returned _
         and last Store.decode returned fresh
-        and not fresh.is_scanned(number))
+        and is_clear(fresh, block, number))
   }
 
   // It carries on from where the last call stopped, unless it has a new block.
