@@ -31,6 +31,7 @@
 - A number that's scanned again is listed, but isn't an error, since a file may be recorded twice.
 - A scan can't be undone. One of an untouched number counts as shipped, and that number is skipped.
 - A scan inside a reserved or abandoned block is taken to be of a label that its issuer handed out.
-  One from before the block was reserved vouches for nothing, so no block is reserved around it.
+  One from before the block was reserved vouches for nothing, so no block is reserved around it. Nor
+  does one that the issuer finds ahead of it at its next request, since it then takes a new block.
 - A running issuer stops if the ledger has lost its reservation, its place while it was idle, or any
   range, spent number or scan that the issuer has read there.

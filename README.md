@@ -34,7 +34,8 @@ The issuer saves a block of numbers to the disk, and then hands them out from me
 packing and the saving, and sizes the next block so that saving takes about 1% of the time. A block
 has at least one number. Beyond that, it's never more than the customer's allowance, a twentieth of
 what's left, or twice the last block. It stops below any number that the dock has already scanned,
-so scans of numbers that were never issued cost extra saves.
+and the issuer leaves it early if one is scanned further on in it. So scans of numbers that were
+never issued cost extra saves.
 
 At the end of its input, at SIGINT, SIGTERM or SIGHUP, or after ten idle seconds, it gives back the
 rest of its block. After a kill, the next issuer abandons the whole block (`issue acme -n 0` does
@@ -74,7 +75,8 @@ reservations, clean stops, crashes, failed writes, scans, new ranges and changes
   from a block that's in its latest save, after that save has succeeded, and moves past each number
   that it writes, even in part.
 - Each time a number is asked for, the issuer checks that its copy of the ledger is current or reads
-  it again. It prints no number that this copy has as scanned, and skips no other.
+  it again. It prints no number while this copy has a scan of it, or of a later one in its block,
+  and it passes no number in a block without writing it.
 - A running issuer takes no copy that has lost a spent number or a scan since the one before it.
 - A new block has only numbers that the customer supplied, and that aren't spent or scanned. The
   ledger says that none are left only when all of them are spent or scanned.

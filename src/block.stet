@@ -28,6 +28,8 @@ pub fn Block.peek(self) -> Serial? {
   if @next == @reserved.end { none } else { @next }
 }
 
+pub fn Block.used_count(self) -> Int { @next - @reserved.first }
+
 // Moves past the next number, which is doubtful until it's confirmed.
 pub fn Block.advance(edit self) {
   require @next < @reserved.end

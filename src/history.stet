@@ -65,11 +65,10 @@ pub type History {
     if @ledger.is_reserved(n) { is_held(@block, n) or is_lost(@losses, n) }
   }
 
-  // The issuer passes a number only by printing it, or because it was scanned.
+  // The issuer passes a number only by printing it.
   claim if @block is some(block) {
-    every n in block.reserved.first..block.next {
-      @ledger.is_scanned(n) or (@printed.has(n) and n < block.delivered)
-    }
+    block.delivered == block.next
+      and every n in block.reserved.first..block.next { @printed.has(n) }
   }
 
   // All that's in doubt was lost, and all else that's spent went out.
@@ -144,7 +143,7 @@ pub fn History.renew(edit self, pace: Pace) {
   // Nothing in the new block has gone out, so it's in order so far.
   prove every n in @sent { ledger.is_spent(n) and not ledger.is_reserved(n) }
 
-  // A finished block adds no doubt, since all that it passed was printed or scanned.
+  // A finished block adds no doubt, since all that it passed was printed.
   prove every n: Serial {
     if ledger.are_abandoned(n, n) and not @ledger.is_scanned(n) { @ledger.are_abandoned(n, n) }
   }
@@ -164,18 +163,17 @@ pub fn History.release(edit self) {
   @block = Block(block.range_index, Span { first: block.next, end: block.next })
 }
 
-// The issuer skips or writes its next number. A scan that's recorded during the write counts as
-// coming after it.
+// The issuer writes its next number, unless it needs a new block. A scan that's recorded during the
+// write counts as coming after it.
 pub fn History.hand_out(edit self) {
-  claim if old @block?.peek() is some(number) and not @ledger.is_scanned(number) {
+  claim if old @block is some(block) and @ledger.next_in(block) is some(number) {
     @sent == old @sent + [number]
   } else {
     @sent == old @sent
   }
 
-  if edit @block is some(block) and block.peek() is some(number) {
+  if edit @block is some(block) and @ledger.next_in(block) is some(number) {
     block.advance()
-    if @ledger.has_scan(number) { return }
     @sent.push(number)
     @printed.push(number)
     block.confirm()
@@ -185,9 +183,7 @@ pub fn History.hand_out(edit self) {
 // A write fails, perhaps partway. The issuer stops, and gives back the rest if it still can.
 pub fn History.fail_write(edit self, can_save: Bool) {
   var block = copy @block else return
-  number = block.peek() else return
-  if @ledger.has_scan(number) { return }
-
+  number = @ledger.next_in(block) else return
   block.advance()
   if can_save { @ledger.settle(block) }
   @sent.push(number)

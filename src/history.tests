@@ -41,6 +41,10 @@ fn Twin.renew(edit self) {
   @history.renew(Pace { cartons: size, packing: 100s, saving: 1s })
 }
 
+fn Twin.needs_block(self) -> Bool {
+  not (@history.block is some(block) and @history.ledger.next_in(block) is not none)
+}
+
 fn Twin.pack(edit self) {
   issuer = @running_issuer()
   count = issuer.stdout().lines().size
@@ -48,13 +52,10 @@ fn Twin.pack(edit self) {
   expect becomes_true(5s, () => issuer.stdout().lines().size > count)
   [number] = numbers_in(issuer.stdout())[count..] else panic("one line gets one number")
 
-  sent = @history.sent.size
-  while @history.sent.size == sent {
-    if @history.block?.peek() is none { @renew() }
-    @history.hand_out()
-  }
-
-  expect @history.sent.last() == number
+  sent = copy @history.sent
+  if @needs_block() { @renew() }
+  @history.hand_out()
+  expect @history.sent == sent + [number]
 }
 
 fn Twin.apply(edit self, event: Event) {
@@ -74,11 +75,11 @@ fn Twin.apply(edit self, event: Event) {
       if event is :kill { issuer.signal(:kill) } else { power_loss() }
       @history.crash()
     }
-    :fail_write => if @history.block?.peek() is some(next) and not @history.ledger.has_scan(next) {
-      issuer = @issuer.take() else panic("a block has an issuer")
+    :fail_write => if @issuer.take() is some(issuer) {
       issuer.close_output()
       issuer.type_text("\n")
       expect issuer.wait_for_exit(5s) == 1
+      if @needs_block() { @history.renew(Pace {}) }  // Its size leaves no trace.
       @history.fail_write(can_save: true)
     }
     :scan(offset) => {

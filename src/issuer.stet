@@ -47,11 +47,6 @@ spec fn has_spent_reservations() -> Bool {
   }
 }
 
-// Whether the dock has seen nothing from `number` to the end of the block.
-spec fn is_clear(ledger: Ledger, block: Block, number: Serial) -> Bool {
-  every n in number..block.reserved.end { not ledger.is_scanned(n) }
-}
-
 // Issues `count` numbers, or with no count, one for each line of standard input. If it's
 // canceled, it stops between two numbers.
 pub fn run(store: Store, count: Int?) {
@@ -131,44 +126,34 @@ fn Issuer.hand_out(edit self) {
   // No scan from before a number was asked for is of that number, or of a later one in its block,
   // where a kill would leave it vouching for numbers that never went out.
   claim before deliver(block, number) {
-    (last Store.is_current(_, seen) returned true and is_clear(seen.ledger, block, number))
+    (last Store.is_current(_, seen) returned true
+        and seen.ledger.is_clear(number, block.reserved.end))
       or (last Store.snapshot returned _
         and last Store.decode returned fresh
-        and is_clear(fresh, block, number))
+        and fresh.is_clear(number, block.reserved.end))
   }
 
   // It carries on from where the last call stopped, unless it has a new block.
-  claim before deliver(_, number) {
-    Issuer.renew returned _
-      or (old @block is some(held) and held.next <= number < held.reserved.end)
-  }
+  claim before deliver(_, number) { Issuer.renew returned _ or old @block?.peek() == number }
 
   claim every deliver(block, _) returned _ { @block == block }
 
-  // Only a scanned number is skipped.
-  claim before skip(block) { last Ledger.has_scan(_, block.next) returned true }
-  claim never uses Block.advance except [deliver, skip]
+  // It passes no number without writing it.
+  claim never uses Block.advance except [deliver]
   claim deliver.calls.size <= 1
 
   while not tasks.is_canceled() {
     invariant @is_backed(old @block)
-    invariant Issuer.renew returned _
-      or if @block is some(block) {
-        old @block is some(held) and held.reserved == block.reserved and held.next <= block.next
-      }
+    invariant Issuer.renew returned _ or @block == old @block
 
     if not @store.is_current(@snapshot) { @reload() }
-    if edit @block is some(block) and block.peek() is some(number) {
-      if not @snapshot.ledger.has_scan(number) { return deliver(edit block, number) }
-      skip(edit block)
-    } else {
-      @renew()
+    if edit @block is some(block) and @snapshot.ledger.next_in(block) is some(number) {
+      return deliver(edit block, number)
     }
+
+    @renew()
   }
 }
-
-// The dock has met the block's next number on a carton that was labeled elsewhere.
-fn skip(edit block: Block) { block.advance() }
 
 // This mustn't buffer, or a kill would lose numbers that the ledger counts as issued. It uses the
 // port because `io.write_stdout` doesn't say whether a canceled write got anything out.
@@ -202,7 +187,7 @@ fn Issuer.reload(edit self) {
   @snapshot = fresh
 }
 
-// Settles the finished block and reserves the next, in one save.
+// Settles the block, used up or not, and reserves the next, in one save.
 fn Issuer.renew(edit self) {
   // The issuer only gets a block that has been saved.
   claim if @block is not none { succeeds and io.update returned _ }
@@ -219,16 +204,19 @@ fn Issuer.renew(edit self) {
       }
   }
 
-  // The same save spends all that the last block gave out.
+  // The same save spends all that the last block gave out, and of the rest only what's scanned.
   claim if succeeds and old @block is some(finished) {
     last store.encode(saved) returned _
       and every n in finished.reserved.first..finished.next { saved.is_spent(n) }
+      and every n in finished.next..finished.reserved.end {
+        saved.is_scanned(n) or not saved.is_spent(n)
+      }
   }
 
   finished = @block.take()
   started = Clock.monotonic()
   pace = Pace {
-    cartons: finished?.reserved.size() else 0,
+    cartons: finished?.used_count() else 0,
     packing: started - @saved_at,
     saving: @saving,
   }

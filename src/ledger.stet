@@ -76,6 +76,11 @@ pub spec fn Ledger.is_scanned(self, n: Int) -> Bool {
   any range in @ranges { range.scanned.holds(n) }
 }
 
+// Whether the dock has seen nothing from `first` up to but not including `end`.
+pub spec fn Ledger.is_clear(self, first: Int, end: Int) -> Bool {
+  every n in first..end { not @is_scanned(n) }
+}
+
 // Whether one crash or failed write left all the numbers from `low` to `high` in doubt.
 pub spec fn Ledger.are_abandoned(self, low: Int, high: Int) -> Bool {
   any range in @ranges {
@@ -204,7 +209,7 @@ pub fn Ledger.settle(edit self, block: Block) {
   @ranges[block.range_index].settle(block.doubtful())
 }
 
-// Settles an issuer's finished block, if it has one, and reserves its next.
+// Settles the block that an issuer has finished with, if it has one, and reserves its next.
 pub fn Ledger.renew(edit self, finished: Block?, pace: Pace) -> Block? {
   claim if succeeds and result is some(block) {
     @has_block(block)
@@ -216,6 +221,11 @@ pub fn Ledger.renew(edit self, finished: Block?, pace: Pace) -> Block? {
 
   claim if succeeds and finished is some(block) {
     every n in block.reserved.first..block.next { @is_spent(n) }
+  }
+
+  // The rest of that block can go out again.
+  claim if succeeds and finished is some(block) {
+    every n in block.next..block.reserved.end { @is_scanned(n) or not @is_spent(n) }
   }
 
   // It spends only what the finished block passed or the dock has seen, and doubts only the former.
@@ -292,10 +302,14 @@ pub fn Ledger.abandon(edit self) {
   for edit range in @ranges { range.settle(range.reserved()) }
 }
 
-pub fn Ledger.has_scan(self, number: Serial) -> Bool {
-  claim result == @is_scanned(number)
+// The number to hand out next, or none if it's time for a new block. A scan in the rest of the
+// block is of a carton that was labeled elsewhere, and after a kill it would vouch for those below
+// it.
+pub fn Ledger.next_in(self, block: Block) -> Serial? {
+  claim result == if @is_clear(block.next, block.reserved.end) { block.peek() } else { none }
 
-  @ranges.any(range => range.scanned.has(number))
+  rest = Span { first: block.next, end: block.reserved.end }
+  if @ranges.any(range => range.scanned.has_any(rest)) { none } else { block.peek() }
 }
 
 pub fn Ledger.record_scans(edit self, scans: [Serial]) {

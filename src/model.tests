@@ -37,18 +37,24 @@ fn work_shift(edit ledger: Ledger, edit model: Model, shift: Shift) {
   expect not model.scanned.any(number => block.reserved.has(number))
   for number in shift.scans { scan(edit ledger, edit model, number) }
   for carton in 1..=shift.cartons {
-    number = block.peek() else break
-    block.advance()
-    if not ledger.has_scan(number) {
-      expect model.category(number) == :untouched
-      if shift.ending is :failed_write and carton == shift.cartons {
-        model.lost_blocks.push([number])
-        break
-      }
-
-      model.printed.add(number)
-      block.confirm()
+    if block.peek() is none { break }
+    has_scan_ahead = model.scanned.any(n => block.next <= n < block.reserved.end)
+    expect (ledger.next_in(block) is none) == has_scan_ahead
+    if has_scan_ahead {
+      ledger.settle(block)
+      block = ledger.reserve(shift.wanted) else return
     }
+
+    number = ledger.next_in(block) else panic("a new block has no scans")
+    block.advance()
+    expect model.category(number) == :untouched
+    if shift.ending is :failed_write and carton == shift.cartons {
+      model.lost_blocks.push([number])
+      break
+    }
+
+    model.printed.add(number)
+    block.confirm()
   }
 
   if shift.ending is :kill {

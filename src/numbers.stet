@@ -52,6 +52,12 @@ pub fn SpanSet.has(self, number: Int) -> Bool {
   @span_from(number) is some(span) and span.has(number)
 }
 
+pub fn SpanSet.has_any(self, bounds: Span) -> Bool {
+  claim result == any n in bounds.first..bounds.end { @holds(n) }
+
+  @first_gap(bounds) != bounds
+}
+
 // How many of the set's numbers are `first` or higher.
 pub fn SpanSet.count_from(self, first: Bound) -> Int {
   @spans.sum(span => max(span.end, first) - max(span.first, first))
