@@ -169,6 +169,9 @@ fn deliver(edit block: Block, number: Serial) {
   claim block.delivered
     == if Stdout.write_unbuffered returned :done { number + 1 } else { old block.delivered }
 
+  // A write that goes wrong is a failure, since a later `confirm` would count its number as issued.
+  claim succeeds == (Stdout.write_unbuffered returned :done | :canceled | :timed_out)
+
   outcome = Stdout.write_unbuffered("{number}\n", more_ms: 2000)
   if outcome is :canceled | :timed_out { return }
   block.advance()

@@ -21,6 +21,17 @@ pub type Ledger { pub readonly allowance: Allowance, pub readonly ranges: List<R
   // No more is ever at risk than the customer allows.
   claim @ranges.sum(range => range.next - range.settled) <= @allowance
 
+  // The allowance and the numbers are just what the customer has given.
+  claim every method except [set_allowance] { @allowance == old @allowance }
+  claim every method except [add_range] {
+    every n: Serial { @is_supplied(n) == (old self).is_supplied(n) }
+  }
+
+  // Only the issuer's methods open or end a reservation.
+  claim every method except [reserve, settle, renew, abandon] {
+    every n: Serial { @is_reserved(n) == (old self).is_reserved(n) }
+  }
+
   // Only a block that ends puts numbers in doubt.
   claim every method except [settle, renew, abandon] { has_same_doubts(old self, self) }
 
@@ -120,7 +131,11 @@ spec fn has_same_doubts(was: Ledger, now: Ledger) -> Bool {
   }
 }
 
-pub fn Ledger.new(allowance: Allowance) -> Ledger { Ledger { allowance, ranges: [] } }
+pub fn Ledger.new(allowance: Allowance) -> Ledger {
+  claim result.allowance == allowance and result.ranges.is_empty()
+
+  Ledger { allowance, ranges: [] }
+}
 
 pub fn Ledger.add_range(edit self, added: Span) {
   require not added.is_empty()
@@ -129,6 +144,11 @@ pub fn Ledger.add_range(edit self, added: Span) {
   }
 
   claim if succeeds { @ranges == old @ranges + [Range(added)] } else { self == old self }
+  claim if succeeds {
+    every n: Serial {
+      @is_supplied(n) == ((old self).is_supplied(n) or added.has(n))
+    }
+  }
 
   for range in @ranges {
     if range.numbers.first < added.end and added.first < range.numbers.end {

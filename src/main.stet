@@ -18,6 +18,9 @@ claim never uses Ledger.reserve except [issuer.run]
 claim never uses Ledger.settle except [issuer.run]
 claim never uses Ledger.abandon except [issuer.run]
 
+// Nor can one drop a reservation by starting the ledger over.
+claim never uses Ledger.new except [Store.create]
+
 // Issues carton numbers from customers' ranges, and never the same one twice.
 data Options {
   data: cli.File,  // the folder that holds the ledgers

@@ -91,6 +91,8 @@ pub fn Store.change<R: Copy + Equal, E>(self, apply: readonly fn(edit Ledger) ->
 
   var outcome: R? = none
   tasks.uncanceled(forever, () => io.update(@path(), saved => {
+    // It starts from what's on the disk during its turn, and not from an earlier read.
+    claim before Store.decode(_, contents) { saved is some(current) and contents == current }
     claim if succeeds { last encode returned encoded and result == encoded }
 
     (ledger, answer) = applied(@decode(saved else fail @unknown()), apply)
