@@ -33,9 +33,9 @@ recorded but some were unreadable, never issued, or outside the customer's range
 The issuer saves a block of numbers to the disk, and then hands them out from memory. It times the
 packing and the saving, and sizes the next block so that saving takes about 1% of the time. A block
 has at least one number. Beyond that, it's never more than the customer's allowance, a twentieth of
-what's left, or twice the last block. It stops below any number that the dock has already scanned,
-and the issuer leaves it early if one is scanned further on in it. So scans of numbers that were
-never issued cost extra saves.
+the untouched numbers, or twice the last block. It stops below any number that the dock has already
+scanned, and the issuer leaves it early if one is scanned further on in it. So scans of numbers that
+were never issued cost extra saves.
 
 At the end of its input, at SIGINT, SIGTERM or SIGHUP, or after ten idle seconds, it gives back the
 rest of its block. After a kill, the next issuer abandons the whole block (`issue acme -n 0` does
@@ -70,6 +70,8 @@ reservations, clean stops, crashes, failed writes, scans, new ranges and changes
 
 - No command's save makes a spent number usable again or forgets a scan. Only the issuer opens or
   ends a reservation, and registering a customer never replaces a ledger.
+- A ledger's allowance is the one that it was last given, and its numbers are just those of the
+  ranges that were added.
 - A saved ledger's bytes read back as the same ledger.
 - The issuer takes its lock and abandons any open block before it starts. It prints a number only
   from a block that's in its latest save, after that save has succeeded, and moves past each number
@@ -95,15 +97,15 @@ reservations, clean stops, crashes, failed writes, scans, new ranges and changes
 - A scan that's recorded after the issuer has looked at the ledger doesn't stop that one number,
   even if its write is waiting on a full pipe. A history counts it as coming after the write.
 - That the issuer can tell its copy is out of date, from the file's identity, is only tested.
-- The proofs don't rule out a panic. One counts as a crash.
+- The proofs don't rule out a panic. One counts as a crash, and so does a save that fails.
 
 ## What's only tested
 
 - Locks, syncs and signals. Simulated runs have kills, power cuts and failing disks, including at
   the step from one range to the next and while scans are being recorded. The scripts in test/ kill
   real issuers and docks. Power cuts are only simulated.
-- That each request gets a number, that blocks follow the packing speed, and that a running issuer
-  stops if an old ledger has lost its reservation.
+- That each request gets a number, that blocks follow the packing speed and what's left, and that a
+  running issuer stops if an old ledger has lost its reservation, or after a write that failed.
 - The text of commands, scans and reports.
 
 A ledger's checksum and its consistency are checked each time it's read.
