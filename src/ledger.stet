@@ -282,7 +282,13 @@ pub fn Ledger.renew(edit self, finished: Block?, pace: Pace) -> Block? {
     }
   }
 
-  if finished is some(block) { @settle(block) }
+  if finished is some(block) {
+    @settle(block)
+
+    // The block was reserved, and no other range has its numbers.
+    prove every n in block.reserved.first..block.reserved.end { not (old self).is_spent(n) }
+  }
+
   if @reserved_count() > 0 { fail Refusal.reservation_lost }
   @reserve(sizing.block_size(pace, @untouched_count()))
 }
