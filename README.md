@@ -34,8 +34,8 @@ The issuer saves a block of numbers to the disk, and then hands them out from me
 packing and the saving, and sizes the next block so that saving takes about 1% of the time. A block
 has at least one number. Beyond that, it's never more than the customer's allowance, a twentieth of
 the untouched numbers, or twice the last block. It stops below any number that the dock has already
-scanned, and the issuer leaves it early if one is scanned further on in it. So scans of numbers that
-were never issued cost extra saves.
+scanned, and the issuer leaves it early if one is scanned further on in it. So each run of scanned
+numbers that were never issued may cost a save.
 
 At the end of its input, at SIGINT, SIGTERM or SIGHUP, or after ten idle seconds, it gives back the
 rest of its block. After a kill, the next issuer abandons the whole block (`issue acme -n 0` does
@@ -49,9 +49,11 @@ were issued too. Those above the highest scan stay doubtful, and are never reuse
 | doubtful | perhaps handed out: they're in an abandoned block, or one that's still reserved |
 | untouched | never handed out, and can still be |
 
-Each customer has one file, such as plant/acme/ledger, which is refused if it's damaged. **Don't
-issue from an old copy of it.** If you have to restore one, first use up every number that may have
-gone out since, by `issue -n`, and throw those away.
+Each customer has one file, such as plant/acme/ledger, which is refused if it's damaged. Guarding it
+is the plant's job. **Don't issue from an old copy of it, and don't delete it.** A backup or a copy on
+a second machine doesn't know what has gone out since, and nor does the new ledger of a customer
+that's registered again, so either would repeat numbers. If you have to use one, first use up every
+number that may have gone out, by `issue -n`, and throw those away.
 
 ## What's proved
 
