@@ -60,6 +60,11 @@ pub fn run(store: Store, count: Int?) {
   // No number goes out until its reservation is on the disk.
   claim before deliver(block, _) { is_saved(block) }
 
+  // All that a counted run writes may be lost in a pipe, so it writes no more than is allowed.
+  claim before deliver(_, _) {
+    count is none or any Store.decode returned ledger { deliver.calls.size < ledger.allowance }
+  }
+
   _lock = store.lock_for_issuing()
   recover(store)
 
