@@ -22,8 +22,13 @@ Build it with `stet build -o tmp/cartons`, and put that file on your PATH.
         untouched 1003-9999
 
 Without `-n`, `issue` keeps running, and answers each line of input with a number. Use that form for
-a packing line: a number counts as issued once it's written, even if it's still waiting in a pipe.
-The other commands work while it runs.
+a packing line. The other commands work while it runs.
+
+A number counts as issued once it's written, even if it's still waiting in a pipe, since the program
+can't know what its reader has used. So `issue -n K` is refused if K is more than the customer's
+allowance. To print a long run ahead at your own risk, add `--bulk`. **With `--bulk`, or a line that
+sends requests ahead of its need, numbers that were written and never used are outside the
+allowance's promise.** What's reserved and unwritten always stays within the allowance.
 
 The exit code is 1 for a refusal or a failure, 2 for a wrong command line, and 3 if scans were
 recorded but some were unreadable, never issued, or outside the customer's ranges.
@@ -53,7 +58,7 @@ Each customer has one file, such as plant/acme/ledger, which is refused if it's 
 is the plant's job. **Don't issue from an old copy of it, and don't delete it.** A backup or a copy on
 a second machine doesn't know what has gone out since, and nor does the new ledger of a customer
 that's registered again, so either would repeat numbers. If you have to use one, first use up every
-number that may have gone out, by `issue -n`, and throw those away.
+number that may have gone out, by `issue -n K --bulk`, and throw those away.
 
 ## What's proved
 

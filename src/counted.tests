@@ -1,6 +1,6 @@
 // What a run with `-n` can cost a customer.
-import server/scenarios { CommandResult, start_command, wait }
-import ./scenes { cartons, with_acme }
+import server/scenarios { CommandResult, read_file_bytes, set_disk_fault, start_command, wait }
+import ./scenes { cartons, issuer_in_mid_block, listing, numbers_in, refusal, with_acme }
 
 test "a printer that dies doesn't cost more than the allowance" with scenarios {
   with_acme(() => {
@@ -11,5 +11,43 @@ test "a printer that dies doesn't cost more than the allowance" with scenarios {
     issuer.close_output()
     expect cartons("report sol").stdout.contains("0 issued, 0 doubtful, 9000 untouched")
     expect issuer.wait_for_exit(5s) == 1
+  })
+}
+
+test "a count above the allowance needs --bulk" with scenarios {
+  with_acme(() => {
+    expect cartons("customer acme --allowance 3") == CommandResult {}
+    expect cartons("issue acme -n 4")
+      == refusal("a run of 4 could waste more than the allowance of 3, so it needs --bulk")
+    expect cartons("issue acme -n 3") == CommandResult { stdout: "100\n101\n102\n" }
+    expect cartons("issue acme -n 4 --bulk") == CommandResult { stdout: "103\n104\n105\n106\n" }
+    expect cartons("issue acme -n 0 --bulk") == CommandResult {}
+
+    uncounted = cartons("issue acme --bulk", "\n")
+    expect uncounted.exit_code == 2 and uncounted.stderr.contains("--bulk needs -n")
+    expect listing() == "issued 100-106, untouched 107-999"
+  })
+}
+
+test "a refused count leaves another issuer's block alone, even a dead one's" with scenarios {
+  with_acme(() => {
+    issuer = issuer_in_mid_block()
+    if each(true, false) { issuer.signal(:kill) }
+    before = read_file_bytes("plant/acme/ledger")
+    expect cartons("issue acme -n 9")
+      == refusal("a run of 9 could waste more than the allowance of 8, so it needs --bulk")
+    expect read_file_bytes("plant/acme/ledger") == before
+  })
+}
+
+test "a count is held to the allowance that the run started with" with scenarios {
+  with_acme(() => {
+    set_disk_fault(:slow(5ms))
+    issuer = start_command("-d plant issue acme -n 8")
+    wait(5ms)
+    expect cartons("customer acme --allowance 2") == CommandResult {}
+    expect numbers_in(issuer.stdout()).size < 8
+    expect issuer.wait_for_exit(5s) == 0
+    expect listing() == "issued 100-107, untouched 108-999"
   })
 }

@@ -30,7 +30,7 @@ fn check_recovery(order: [Int], before: [Int]) {
   expect before == order[..before.size]
 
   power_loss()
-  after = numbers_in(cartons("issue sol -n 6").stdout)
+  after = numbers_in(cartons("issue sol -n 6 --bulk").stdout)
   resumed = order.find(after[0]) else panic("{after[0]} isn't one of sol's numbers")
   expect before.size <= resumed <= before.size + allowance
   expect after == order[resumed..resumed + 6]
@@ -63,7 +63,7 @@ test "whatever fails at the step to the next range, every number is accounted fo
   with_acme(() => {
     // The second range either touches the first, or lies below it.
     order = add_two_ranges(each(505, 100))
-    expect numbers_in(cartons("issue sol -n 4").stdout) == order[..4]
+    expect numbers_in(cartons("issue sol -n 4 --bulk").stdout) == order[..4]
     run = simulate(() => cartons("issue sol -n 2"))
     check_recovery(order, order[..4] + numbers_in(run.stdout))
   })
@@ -73,7 +73,7 @@ test "a kill at any moment of a run across two ranges is accounted for" with sce
   with_acme(() => {
     order = add_two_ranges(each(505, 100))
     set_disk_fault(:slow(5ms), optional: true)
-    issuer = start_command("-d plant issue sol -n 80")
+    issuer = start_command("-d plant issue sol -n 80 --bulk")
     wait(each(0..40) * 4ms)  // The step to the next range takes from about 110 to 135 ms.
     issuer.signal(:kill)
     check_recovery(order, numbers_in(issuer.stdout()))
@@ -84,7 +84,7 @@ test "whatever fails while the line and the dock both work, neither loses anythi
   set_time_limit(120s)
   with_acme(() => {
     order = add_two_ranges(505)
-    earlier = numbers_in(cartons("issue sol -n 4").stdout)
+    earlier = numbers_in(cartons("issue sol -n 4 --bulk").stdout)
 
     // 511 is on a carton that was labeled elsewhere, and is beyond the reach of this run's blocks.
     batch = [500, 503, 511]
@@ -99,7 +99,7 @@ test "whatever fails while the line and the dock both work, neither loses anythi
     expect shipped == batch or (shipped.is_empty() and runs[1].exit_code != 3)
 
     before = earlier + numbers_in(runs[0].stdout)
-    after = numbers_in(cartons("issue sol -n 9").stdout)
+    after = numbers_in(cartons("issue sol -n 9 --bulk").stdout)
     resumed = order.find(after[0]) else panic("{after[0]} isn't one of sol's numbers")
     expect before == order[..before.size] and before.size <= resumed <= before.size + allowance
     expect after == order[resumed..].filter(n => not shipped.has(n))[..9]

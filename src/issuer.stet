@@ -3,7 +3,7 @@ import error
 import io
 import tasks
 import ./block { Block }
-import ./ledger { Ledger, Refusal }
+import ./ledger { Allowance, Ledger, Refusal }
 import ./numbers { Serial, Span }
 import ./sizing { Pace }
 import ./store { Snapshot, Store }
@@ -48,8 +48,8 @@ spec fn has_spent_reservations() -> Bool {
 }
 
 // Issues `count` numbers, or with no count, one for each line of standard input. If it's
-// canceled, it stops between two numbers.
-pub fn run(store: Store, count: Int?) {
+// canceled, it stops between two numbers. Only a bulk run's count may be more than the allowance.
+pub fn run(store: Store, count: Int?, is_bulk: Bool) {
   claim never uses Stdout except [deliver]
   claim never uses deliver except [Issuer.hand_out]
 
@@ -62,9 +62,19 @@ pub fn run(store: Store, count: Int?) {
 
   // All that a counted run writes may be lost in a pipe, so it writes no more than is allowed.
   claim before deliver(_, _) {
-    count is none or any Store.decode returned ledger { deliver.calls.size < ledger.allowance }
+    count is none
+      or is_bulk
+      or (last Store.load returned at_start and deliver.calls.size < at_start.allowance)
   }
 
+  // A count that's too large is refused before anything changes.
+  claim before Store.change(_, _) {
+    if count is some(total) and not is_bulk {
+      last Store.load returned at_start and total <= at_start.allowance
+    }
+  }
+
+  if count is some(total) and not is_bulk { check_count(total, store.load().allowance) }
   _lock = store.lock_for_issuing()
   recover(store)
 
@@ -75,6 +85,14 @@ pub fn run(store: Store, count: Int?) {
   }
 
   issuer.release()
+}
+
+fn check_count(count: Int, allowance: Allowance) {
+  if count > allowance {
+    fail error.other(
+      "a run of {count} could waste more than the allowance of {allowance}, so it needs --bulk"
+    )
+  }
 }
 
 // The caller has the issuer's lock, so a reservation that's still open has lost its owner.

@@ -86,7 +86,7 @@ test "a signal to stop wastes nothing" with scenarios {
 test "a signal in the middle of a save wastes nothing" with scenarios {
   with_acme(() => {
     set_disk_fault(:slow(5ms))
-    issuer = start_command("-d plant issue acme -n 900")
+    issuer = start_command("-d plant issue acme -n 900 --bulk")
     wait(100ms + each(0..40) * 1ms)
     issuer.signal(:term)
     expect issuer.wait_for_exit(5s) == 143
@@ -207,7 +207,7 @@ test "the line, the dock and the office lose none of each other's changes" with 
 test "whatever fails, no number repeats and the waste is within the allowance" with scenarios {
   with_acme(() => {
     expect cartons("customer acme --allowance 3") == CommandResult {}
-    before = numbers_in(simulate(() => cartons("issue acme -n 8")).stdout)
+    before = numbers_in(simulate(() => cartons("issue acme -n 8 --bulk")).stdout)
     expect before == List.filled_by(before.size, i => 100 + i)
 
     power_loss()

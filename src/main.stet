@@ -41,7 +41,8 @@ data Terms {
 
 data IssueOptions {
   count: Size?,  // print this many, and read no input
-}
+  bulk: Bool,    // let the count be more than the allowance, at your own risk
+} where count is not none or not bulk, "--bulk needs -n"
 
 data ReportOptions {
   numbers: Bool,  // list the numbers in each category
@@ -65,8 +66,11 @@ fn add_range(store: Store, first: Serial, last: Serial) {
 
 // A request to stop lets the issuer give back its block before the signal ends the process.
 fn issue(store: Store, options: IssueOptions) {
-  (_, received) =
-    sockets.until_signal([:int, :term, :hup], 30s, () => issuer.run(store, options.count))
+  (_, received) = sockets.until_signal(
+    [:int, :term, :hup],
+    30s,
+    () => issuer.run(store, options.count, options.bulk),
+  )
   if received is some(signal) { Signals.exit_with_signal(signal) }
 }
 

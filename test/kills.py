@@ -19,7 +19,8 @@ def cartons(arguments, stdin=""):
 
 def issue_until(stop_signal, delay):
     """Returns the numbers that an issuer printed before the signal ended it."""
-    issuer = subprocess.Popen(COMMAND + ["issue", "acme", "-n", "1000000000"], stdout=subprocess.PIPE)
+    arguments = "issue acme -n 1000000000 --bulk"
+    issuer = subprocess.Popen(COMMAND + arguments.split(), stdout=subprocess.PIPE)
     output = issuer.stdout.readline()
     time.sleep(delay)
     issuer.send_signal(stop_signal)

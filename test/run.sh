@@ -7,7 +7,7 @@ cartons() { "$PROGRAM" -d plant "$@"; }
 
 cartons customer acme --allowance 5000
 cartons add acme 1 2000000
-cartons issue acme -n 1000000 > issued
+cartons issue acme -n 1000000 --bulk > issued
 seq 1000000 | cmp - issued
 
 seq 1 2 1000000 | shuf > scans
