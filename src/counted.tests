@@ -1,6 +1,8 @@
 // What a run with `-n` can cost a customer.
 import server/scenarios { CommandResult, read_file_bytes, set_disk_fault, start_command, wait }
-import ./scenes { cartons, issuer_in_mid_block, listing, numbers_in, refusal, with_acme }
+import ./scenes {
+  cartons, issuer_in_mid_block, listing, numbers_in, refusal, saved_ledger, with_acme,
+}
 
 test "a printer that dies doesn't cost more than the allowance" with scenarios {
   with_acme(() => {
@@ -49,5 +51,17 @@ test "a count is held to the allowance that the run started with" with scenarios
     expect numbers_in(issuer.stdout()).size < 8
     expect issuer.wait_for_exit(5s) == 0
     expect listing() == "issued 100-107, untouched 108-999"
+  })
+}
+
+test "a run that's killed partway has taken no more than its count" with scenarios {
+  with_acme(() => {
+    expect cartons("customer sol --allowance 50") == CommandResult {}
+    expect cartons("add sol 1000 9999") == CommandResult {}
+    set_disk_fault(:slow(5ms))
+    issuer = start_command("-d plant issue sol -n 50")
+    while saved_ledger("sol").ranges[0].settled < 1031 { wait(1ms) }
+    issuer.signal(:kill)
+    expect cartons("report sol").stdout.contains("31 issued, 19 doubtful, 8950 untouched")
   })
 }
