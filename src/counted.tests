@@ -1,5 +1,8 @@
 // What a run with `-n` can cost a customer.
-import server/scenarios { CommandResult, read_file_bytes, set_disk_fault, start_command, wait }
+import server/scenarios {
+  CommandResult, power_loss, read_file_bytes, set_disk_fault, start_command, wait,
+}
+import ./accounting
 import ./scenes {
   cartons, issuer_in_mid_block, listing, numbers_in, refusal, saved_ledger, with_acme,
 }
@@ -63,5 +66,53 @@ test "a run that's killed partway has taken no more than its count" with scenari
     while saved_ledger("sol").ranges[0].settled < 1031 { wait(1ms) }
     issuer.signal(:kill)
     expect cartons("report sol").stdout.contains("31 issued, 19 doubtful, 8950 untouched")
+  })
+}
+
+type Few = Int where 1 <= it <= 20
+type Ending = finish | stop | kill | power_cut | closed_output
+
+// The run starts `room` numbers from a range's end. The dock has seen the number `stray` places on,
+// or sees it while the run is under way.
+data Run { allowance: Few, count: Few, is_bulk: Bool, room: Few, stray: Few, scans_first: Bool }
+
+// How many of sol's numbers are issued or doubtful, as they'd stay if the issuer were killed now.
+fn taken() -> Int {
+  pieces = saved_ledger("sol").ranges.flat_map(range => accounting.divide(range))
+  accounting.total(pieces, :issued) + accounting.total(pieces, :doubtful)
+}
+
+test "however a run ends, it takes no more than its count" (run: Run, ending: Ending, steps: Few)
+    with scenarios {
+  with_acme(() => {
+    expect cartons("customer sol --allowance {run.allowance}") == CommandResult {}
+    expect cartons("add sol 1 {run.room}") == CommandResult {}
+    expect cartons("add sol {run.room + 1} 9999") == CommandResult {}
+    if run.scans_first { expect cartons("scan sol", "{run.stray}").exit_code == 3 }
+
+    set_disk_fault(:slow(5ms), optional: true)
+    bulk = if run.is_bulk { " --bulk" } else { "" }
+    issuer = start_command("-d plant issue sol -n {run.count}{bulk}")
+    limit = if run.is_bulk or run.count <= run.allowance { run.count } else { 0 }
+    for step in 0..steps {
+      wait(10ms)
+      if step == 4 and not run.scans_first { _ = cartons("scan sol", "{run.stray}") }
+      expect taken() <= limit
+    }
+
+    match ending {
+      :finish => {}
+      :stop => issuer.signal(:term)
+      :kill => issuer.signal(:kill)
+      :power_cut => power_loss()
+      :closed_output => issuer.close_output()
+    }
+
+    exit_code = issuer.wait_for_exit(5s)
+    written = numbers_in(issuer.stdout()).size
+    expect written <= limit and taken() <= min(limit, written + run.allowance)
+    if ending is :finish {
+      expect written == limit and exit_code == if limit == 0 { 1 } else { 0 }
+    }
   })
 }

@@ -67,6 +67,11 @@ pub fn run(store: Store, count: Int?, is_bulk: Bool) {
       or (last Store.load returned at_start and deliver.calls.size < at_start.allowance)
   }
 
+  // What a counted run has written and what it reserves never add up to more than its count.
+  claim before Ledger.reserve(_, wanted) {
+    if count is some(total) { deliver.calls.size + wanted <= total }
+  }
+
   // A count that's too large is refused before anything changes.
   claim before Store.change(_, _) {
     if count is some(total) and not is_bulk {
