@@ -26,9 +26,12 @@ a packing line. The other commands work while it runs.
 
 A number counts as issued once it's written, even if it's still waiting in a pipe, since the program
 can't know what its reader has used. So `issue -n K` is refused if K is more than the customer's
-allowance. To print a long run ahead at your own risk, add `--bulk`. **With `--bulk`, or a line that
-sends requests ahead of its need, numbers that were written and never used are outside the
-allowance's promise.** What's reserved and unwritten always stays within the allowance.
+allowance. A run that's accepted takes at most K untouched numbers, written or reserved, however it
+ends.
+
+To print a longer run ahead at your own risk, add `--bulk`. **With `--bulk`, or a line that sends
+requests ahead of its need, numbers that were written and never used are outside the allowance's
+promise.** What's reserved and unwritten always stays within the allowance.
 
 The exit code is 1 for a refusal or a failure, 2 for a wrong command line, and 3 if scans were
 recorded but some were unreadable, never issued, or outside the customer's ranges.
@@ -38,9 +41,9 @@ recorded but some were unreadable, never issued, or outside the customer's range
 The issuer saves a block of numbers to the disk, and then hands them out from memory. It times the
 packing and the saving, and sizes the next block so that saving takes about 1% of the time. A block
 has at least one number. Beyond that, it's never more than the customer's allowance, a twentieth of
-the untouched numbers, or twice the last block. It stops below any number that the dock has already
-scanned, and the issuer leaves it early if one is scanned further on in it. So each run of scanned
-numbers that were never issued may cost a save.
+the untouched numbers, twice the last block, or what's left of the count after `-n`. It stops below
+any number that the dock has already scanned, and the issuer leaves it early if one is scanned
+further on in it. So each run of scanned numbers that were never issued may cost a save.
 
 At the end of its input, at SIGINT, SIGTERM or SIGHUP, or after ten idle seconds, it gives back the
 rest of its block. After a kill, the next issuer abandons the whole block (`issue acme -n 0` does
@@ -83,6 +86,9 @@ reservations, clean stops, crashes, failed writes, scans, new ranges and changes
 - The issuer takes its lock and abandons any open block before it starts. It prints a number only
   from a block that's in its latest save, after that save has succeeded, and moves past each number
   that it writes, even in part.
+- A run with `-n K` writes at most K numbers, and each block that it reserves has at most K less
+  those already written. Without `--bulk`, it changes no ledger and writes no number unless K is
+  within the allowance that it read at its start.
 - Each time a number is asked for, the issuer checks that its copy of the ledger is current or reads
   it again. It prints no number while this copy has a scan of it, or of a later one in its block,
   and it passes no number in a block without writing it.
@@ -111,8 +117,9 @@ reservations, clean stops, crashes, failed writes, scans, new ranges and changes
 - Locks, syncs and signals. Simulated runs have kills, power cuts and failing disks, including at
   the step from one range to the next and while scans are being recorded. The scripts in test/ kill
   real issuers and docks. Power cuts are only simulated.
-- That each request gets a number, that blocks follow the packing speed and what's left, and that a
-  running issuer stops if an old ledger has lost its reservation, or after a write that failed.
+- That each request gets a number, that a count within the allowance is accepted and written in full,
+  that blocks follow the packing speed and what's left, and that a running issuer stops if an old
+  ledger has lost its reservation, or after a write that failed.
 - The text of commands, scans and reports.
 
 A ledger's checksum and its consistency are checked each time it's read.

@@ -6,7 +6,7 @@
 // a `crash`, either before that event or after it. history.tests checks that the program agrees.
 import ./accounting { Piece }
 import ./block { Block }
-import ./ledger { Allowance, Ledger }
+import ./ledger { Allowance, Count, Ledger }
 import ./numbers { Serial, Span }
 import ./range { Range }
 import ./sizing { Pace }
@@ -136,9 +136,9 @@ pub fn History.recover(edit self) {
   @ledger.abandon()
 }
 
-pub fn History.renew(edit self, pace: Pace) {
+pub fn History.renew(edit self, pace: Pace, needed: Count?) {
   var ledger = copy @ledger
-  @block = ledger.renew(@block, pace)
+  @block = ledger.renew(@block, pace, needed)
 
   // Nothing in the new block has gone out, so it's in order so far.
   prove every n in @sent { ledger.is_spent(n) and not ledger.is_reserved(n) }

@@ -38,7 +38,7 @@ fn Twin.running_issuer(edit self) -> HostProcess {
 // A block's size depends on timing, so the history takes that from the program.
 fn Twin.renew(edit self) {
   size = saved_ledger("sol").reserved_count()
-  @history.renew(Pace { cartons: size, packing: 100s, saving: 1s })
+  @history.renew(Pace { cartons: size, packing: 100s, saving: 1s }, needed: none)
 }
 
 fn Twin.needs_block(self) -> Bool {
@@ -79,7 +79,7 @@ fn Twin.apply(edit self, event: Event) {
       issuer.close_output()
       issuer.type_text("\n")
       expect issuer.wait_for_exit(5s) == 1
-      if @needs_block() { @history.renew(Pace {}) }  // Its size leaves no trace.
+      if @needs_block() { @history.renew(Pace {}, needed: none) }  // Its size leaves no trace.
       @history.fail_write(can_save: true)
     }
     :scan(offset) => {

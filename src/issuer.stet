@@ -3,7 +3,7 @@ import error
 import io
 import tasks
 import ./block { Block }
-import ./ledger { Allowance, Ledger, Refusal }
+import ./ledger { Allowance, Count, Ledger, Refusal }
 import ./numbers { Serial, Span }
 import ./sizing { Pace }
 import ./store { Snapshot, Store }
@@ -68,8 +68,9 @@ pub fn run(store: Store, count: Int?, is_bulk: Bool) {
   }
 
   // What a counted run has written and what it reserves never add up to more than its count.
-  claim before Ledger.reserve(_, wanted) {
-    if count is some(total) { deliver.calls.size + wanted <= total }
+  claim never uses Ledger.reserve except [Ledger.renew]
+  claim before Ledger.renew(_, _, _, needed) {
+    if count is some(total) { needed is some(most) and deliver.calls.size + most <= total }
   }
 
   // A count that's too large is refused before anything changes.
@@ -116,19 +117,26 @@ fn recover(store: Store) {
 }
 
 fn Issuer.serve(edit self, count: Int?) {
+  proved require @block is none
+  claim before deliver(block, _) { is_saved(block) }
+  claim before deliver(_, _) {
+    if count is some(total) { deliver.calls.size < total }
+  }
+
   if count is some(total) {
-    for _ in 0..total {
+    for done in 0..total {
       invariant @is_backed(old @block)
+      invariant deliver.calls.size <= done
 
       if not tasks.yield_now() { break }
-      @hand_out()
+      @hand_out(needed: total - done)
     }
   } else {
     var requests = io.stdin()
     while @wait_for_request(edit requests) {
       invariant @is_backed(old @block)
 
-      @hand_out()
+      @hand_out(needed: none)
     }
   }
 }
@@ -150,7 +158,8 @@ fn Issuer.wait_for_request(edit self, edit requests: io.Reader) -> Bool {
   false
 }
 
-fn Issuer.hand_out(edit self) {
+// `needed` is what's left of a counted run, including this number.
+fn Issuer.hand_out(edit self, needed: Count?) {
   // No scan from before a number was asked for is of that number, or of a later one in its block,
   // where a kill would leave it vouching for numbers that never went out.
   claim before deliver(block, number) {
@@ -159,6 +168,11 @@ fn Issuer.hand_out(edit self) {
       or (last Store.snapshot returned _
         and last Store.decode returned fresh
         and fresh.is_clear(number, block.reserved.end))
+  }
+
+  // The number's block is in the latest save, or it's the one that the issuer came with.
+  claim before deliver(block, _) {
+    is_saved(block) or (not has_tried_to_save() and old @block == block)
   }
 
   // It carries on from where the last call stopped, unless it has a new block.
@@ -179,7 +193,7 @@ fn Issuer.hand_out(edit self) {
       return deliver(edit block, number)
     }
 
-    @renew()
+    @renew(needed)
   }
 }
 
@@ -219,9 +233,9 @@ fn Issuer.reload(edit self) {
 }
 
 // Settles the block, used up or not, and reserves the next, in one save.
-fn Issuer.renew(edit self) {
+fn Issuer.renew(edit self, needed: Count?) {
   // The issuer only gets a block that has been saved.
-  claim if @block is not none { succeeds and io.update returned _ }
+  claim if @block is some(block) { succeeds and is_saved(block) }
   claim if succeeds {
     @block is some(block) and block.peek() == block.reserved.first
   }
@@ -252,7 +266,7 @@ fn Issuer.renew(edit self) {
     saving: @saving,
   }
 
-  reserved = @store.change((edit ledger) => ledger.renew(finished, pace))
+  reserved = @store.change((edit ledger) => ledger.renew(finished, pace, needed))
   @block = reserved else fail Refusal.used_up
   @saved_at = Clock.monotonic()
   @saving = @saved_at - started

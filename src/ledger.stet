@@ -8,6 +8,8 @@ import ./sizing { Pace }
 // How many numbers one crash may waste.
 pub type Allowance = Int where it >= 1, "must be at least 1, since a crash can always cost a number"
 
+pub type Count = Int where it >= 1
+
 pub type Ledger { pub readonly allowance: Allowance, pub readonly ranges: List<Range> }
   // No number is in two ranges.
   // allow(slow-guard): ranges are added by hand, so a customer has hundreds at most.
@@ -229,8 +231,9 @@ pub fn Ledger.settle(edit self, block: Block) {
   @ranges[block.range_index].settle(block.doubtful())
 }
 
-// Settles the block that an issuer has finished with, if it has one, and reserves its next.
-pub fn Ledger.renew(edit self, finished: Block?, pace: Pace) -> Block? {
+// Settles the block that an issuer has finished with, if it has one, and reserves its next. An
+// issuer that knows how many more numbers are `needed` gets no more than that.
+pub fn Ledger.renew(edit self, finished: Block?, pace: Pace, needed: Count?) -> Block? {
   claim if succeeds and result is some(block) {
     @has_block(block)
       and block.peek() == block.reserved.first
@@ -267,6 +270,11 @@ pub fn Ledger.renew(edit self, finished: Block?, pace: Pace) -> Block? {
     }
   }
 
+  // It reserves no more than is needed.
+  claim if succeeds and result is some(block) and needed is some(most) {
+    block.reserved.size() <= most
+  }
+
   // It's only refused if the reservation isn't the issuer's, and only runs out when all is used.
   claim if (old self).reserves_only(finished) { succeeds }
   claim if succeeds and result is none {
@@ -290,7 +298,8 @@ pub fn Ledger.renew(edit self, finished: Block?, pace: Pace) -> Block? {
   }
 
   if @reserved_count() > 0 { fail Refusal.reservation_lost }
-  @reserve(sizing.block_size(pace, @untouched_count()))
+  size = sizing.block_size(pace, @untouched_count())
+  @reserve(min(size, needed else size))
 }
 
 pub fn Ledger.check_block(self, block: Block) {

@@ -103,7 +103,7 @@ test "a fast line's block is a twentieth of the numbers that can still go out" (
     ledger.record_scans(scans)
     usable.retain(number => not scans.has(number))
 
-    reserved = ledger.renew(none, Pace { cartons: 1000 })
+    reserved = ledger.renew(none, Pace { cartons: 1000 }, needed: none)
     expect reserved?.reserved.first == usable.first()
     var block = copy reserved else return
 
