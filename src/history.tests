@@ -6,7 +6,18 @@ import server/scenarios {
 import ./scenes { cartons, numbers_in, saved_ledger, with_acme }
 
 type Few = Int where 1 <= it <= 9
-type Event = pack(Few) | idle | stop | kill | power_cut | fail_write | scan(Few) | allow(Few)
+
+type Event =
+  | pack(Few)
+  | count_out(Few)
+  | idle
+  | stop
+  | kill
+  | power_cut
+  | fail_write
+  | scan(Few)
+  | allow(Few)
+
 type Events = List<Event> where it.size <= 12
 
 type Twin { history: History, issuer: HostProcess? = none }
@@ -58,9 +69,27 @@ fn Twin.pack(edit self) {
   expect @history.sent == sent + [number]
 }
 
+// A run with `-n` ends cleanly, so the sizes of its blocks leave no trace.
+fn Twin.count_out(edit self, count: Few) {
+  @apply(:kill)
+  numbers = numbers_in(cartons("issue sol -n {count} --bulk").stdout)
+
+  sent = copy @history.sent
+  @history.recover()
+  for done in 0..count {
+    if @needs_block() { @history.renew(Pace { cartons: 9 }, needed: count - done) }
+    @history.hand_out()
+  }
+
+  expect @history.sent == sent + numbers.map(number => Serial(number))
+  @history.release()
+  @history.crash()  // It holds nothing by now.
+}
+
 fn Twin.apply(edit self, event: Event) {
   match event {
     :pack(count) => for _ in 0..count { @pack() }
+    :count_out(count) => @count_out(count)
     :idle => {
       wait(1m)
       @history.release()
