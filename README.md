@@ -34,7 +34,8 @@ requests ahead of its need, numbers that were written and never used are outside
 promise.** What's reserved and unwritten always stays within the allowance.
 
 The exit code is 1 for a refusal or a failure, 2 for a wrong command line, and 3 if scans were
-recorded but some were unreadable, never issued, or outside the customer's ranges.
+recorded but some were unreadable, repeated in their batch, never issued, or outside the customer's
+ranges. A repeat may be two cartons with one label.
 
 ## How it works
 

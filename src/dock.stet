@@ -26,14 +26,16 @@ table Finding | heading: Str                                 | is_listed: Bool |
   ordinary    | "shipped"                                    | false           | false
   reserved    | "shipped from a block that's still reserved" | true            | false
   recovered   | "shipped from abandoned blocks"              | true            | false
-  repeated    | "scanned before"                             | true            | false
+  known       | "scanned before"                             | true            | false
+  repeated    | "repeated in this batch"                     | true            | true
   unissued    | "never issued, and now withheld"             | true            | true
   foreign     | "outside the customer's ranges"              | true            | true
 }
 
 fn examine(ledger: Ledger, number: Serial, is_repeat: Bool) -> Finding {
   range = ledger.ranges.first_where(each => each.numbers.has(number)) else return :foreign
-  if is_repeat or range.scanned.has(number) { return :repeated }
+  if is_repeat { return :repeated }
+  if range.scanned.has(number) { return :known }
   if number >= range.next { return :unissued }
   if number >= range.settled { return :reserved }
   if range.abandoned.has(number) { :recovered } else { :ordinary }

@@ -1,4 +1,6 @@
-import server/scenarios { CommandResult, check_all_or_nothing, check_concurrent, write_file }
+import server/scenarios {
+  CommandResult, check_all_or_nothing, check_concurrent, read_file_bytes, write_file,
+}
 import ./scenes { ask, cartons, issuer_in_mid_block, listing, with_acme }
 
 test "scans account for an abandoned block, and free none of it" with scenarios {
@@ -43,13 +45,83 @@ test "odd scans are pointed out, and the rest are still recorded" with scenarios
     expect scanned.stdout == """
       4 scans
         1 shipped
-        1 scanned before: 100
+        1 repeated in this batch: 100
         1 never issued, and now withheld: 101
         1 outside the customer's ranges: 1000
       lines that aren't a number: 2-3, 7
 
       """
     expect cartons("issue acme -n 1").stdout == "102\n"
+  })
+}
+
+test "a number that a batch has twice needs attention, and is still recorded" with scenarios {
+  with_acme(() => {
+    expect cartons("customer sol --allowance 7") == CommandResult {}
+    expect cartons("add sol 1000 9999") == CommandResult {}
+    _ = cartons("issue sol -n 7")
+    expect cartons("scan sol", "1000\n1001\n01000\n1000\n") == CommandResult {
+      exit_code: 3,
+      stdout: "4 scans\n  2 shipped\n  2 repeated in this batch: 1000\n",
+    }
+
+    scanned = cartons("scan sol", "1001\n5000\n1002\n7\n1001\n5000\n7\n")
+    expect scanned.exit_code == 3
+    expect scanned.stdout == """
+      7 scans
+        1 shipped
+        1 scanned before: 1001
+        2 repeated in this batch: 1001, 5000
+        1 never issued, and now withheld: 5000
+        2 outside the customer's ranges: 7
+
+      """
+    expect cartons("report sol --numbers").stdout == """
+      sol: allowance 7 per crash
+        range 1000-9999: 4 shipped, 4 issued, 0 doubtful, 8992 untouched
+          shipped   1000-1002
+          issued    1003-1006
+          untouched 1007-4999
+          shipped   5000
+          untouched 5001-9999
+
+      """
+  })
+}
+
+// After a kill in the block 107-114, these cover every class of scan.
+type Nearby = Int where 97 <= it <= 117
+
+fn scan(numbers: [Nearby]) -> CommandResult {
+  cartons("scan acme", numbers.map(number => "{number}").join("\n"))
+}
+
+test "repeats add their own line to a summary, and change nothing else" (
+  earlier: List<Nearby>,
+  batch: List<Nearby>,
+  is_abandoned: Bool,
+) with scenarios {
+  with_acme(() => {
+    issuer_in_mid_block().signal(:kill)
+    if is_abandoned { _ = cartons("issue acme -n 0") }
+    _ = scan(earlier)
+
+    var plain = List<Nearby>(), repeats = 0
+    for number in batch {
+      if number >= 100 and plain.has(number) { repeats += 1 } else { plain.push(number) }
+    }
+
+    before = read_file_bytes("plant/acme/ledger") else panic("acme has a ledger")
+    expected = scan(plain)
+    expected_listing = listing()
+    write_file("plant/acme/ledger", before)
+
+    scanned = scan(batch)
+    expect scanned.exit_code == if repeats > 0 { 3 } else { expected.exit_code }
+    expect scanned.stdout.contains("\n  {repeats} repeated in this batch: ") == (repeats > 0)
+    others = scanned.stdout.lines()[1..].filter(line => not line.contains("repeated"))
+    expect others == expected.stdout.lines()[1..]
+    expect not expected.stdout.contains("repeated") and listing() == expected_listing
   })
 }
 
