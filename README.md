@@ -98,6 +98,8 @@ reservations, clean stops, crashes, failed writes, scans, new ranges and changes
   ledger says that none are left only when all of them are spent or scanned.
 - Abandoning a block puts just that block in doubt. Giving one back does that only to numbers that
   the issuer passed without a whole write, and frees just those that it hadn't reached.
+- Recording a batch that has one of the customer's numbers twice never gives the exit code 0. Reading
+  its lines as numbers, and the summary's counts, are only tested.
 - The pieces that a range is divided into cover it with no gap or overlap, and the four totals add
   up to the range's size.
 

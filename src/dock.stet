@@ -33,6 +33,8 @@ table Finding | heading: Str                                 | is_listed: Bool |
 }
 
 fn examine(ledger: Ledger, number: Serial, is_repeat: Bool) -> Finding {
+  claim (result == :repeated) == (is_repeat and ledger.is_supplied(number))
+
   range = ledger.ranges.first_where(each => each.numbers.has(number)) else return :foreign
   if is_repeat { return :repeated }
   if range.scanned.has(number) { return :known }
@@ -41,13 +43,24 @@ fn examine(ledger: Ledger, number: Serial, is_repeat: Bool) -> Finding {
   if range.abandoned.has(number) { :recovered } else { :ordinary }
 }
 
+// Whether one of the customer's numbers is among the scans twice.
+pub spec fn has_repeat(scans: [Serial], ledger: Ledger) -> Bool {
+  any n in scans { ledger.is_supplied(n) and scans.count_of(n) > 1 }
+}
+
 pub data Summary { text: Text, needs_attention: Bool }
 
 // Compares a batch with the ledger as it was before the batch was recorded.
 pub fn Batch.summarize(self, ledger: Ledger) -> Summary {
+  claim if has_repeat(@numbers, ledger) { result.needs_attention }
+
   sorted = @numbers.sorted()
   var found = Map<Finding, List<Serial>>()
   for at, number in sorted {
+    invariant every i in 1..at {
+      if sorted[i - 1] == sorted[i] and ledger.is_supplied(sorted[i]) { found.has(:repeated) }
+    }
+
     finding = examine(ledger, number, is_repeat: at > 0 and sorted[at - 1] == number)
     found.get_or_insert(finding, []).push(number)
   }

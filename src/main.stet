@@ -76,6 +76,13 @@ fn issue(store: Store, options: IssueOptions) {
 
 // The summary is made after the save, so that a running issuer doesn't have to wait for it.
 fn record_scans(store: Store, file: Path?) -> u8 {
+  // A batch that has one of the customer's numbers twice never exits with 0.
+  claim if succeeds and result == 0 {
+    last Store.decode returned ledger
+      and last Batch.summarize(scans, _) returned _
+      and not dock.has_repeat(scans.numbers, ledger)
+  }
+
   var batch = Batch.new()
   io.reader_or_stdin(file).each_line(line => batch.add_line(line))
   before = store.change((edit ledger) => {
