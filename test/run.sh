@@ -19,3 +19,14 @@ diff - out <<END
 acme: allowance 5000 per crash
   range 1-2000000: 500000 shipped, 500001 issued, 0 doubtful, 999999 untouched
 END
+
+# A batch that has each of those scans twice needs attention.
+status=0
+cat scans scans | cartons scan acme > summary || status=$?
+test "$status" = 3
+cut -d: -f1 summary > out
+diff - out <<END
+1,000,000 scans
+  500000 scanned before
+  500000 repeated in this batch
+END
