@@ -207,7 +207,10 @@ test "the line, the dock and the office lose none of each other's changes" with 
 test "whatever fails, no number repeats and the waste is within the allowance" with scenarios {
   with_acme(() => {
     expect cartons("customer acme --allowance 3") == CommandResult {}
-    before = numbers_in(simulate(() => cartons("issue acme -n 8 --bulk")).stdout)
+
+    // A counted run uses up its last block, and a line has part of one to give back.
+    command = each("issue acme -n 8 --bulk", "issue acme")
+    before = numbers_in(simulate(() => cartons(command, "\n".repeat(8))).stdout)
     expect before == List.filled_by(before.size, i => 100 + i)
 
     power_loss()
