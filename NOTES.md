@@ -6,7 +6,8 @@ None.
 ## Rules that must always hold
 1. No number is issued twice, even if the scans suggest that it went unused.
 2. No number is handed out until its reservation is safe on the disk.
-3. One crash wastes no more of a customer's numbers than that customer allows.
+3. One crash wastes no more of a customer's numbers than that customer allows. With `--bulk`, or a
+   line that sends requests ahead of its need, this leaves out those written and never used.
 4. The report puts every number of a range in exactly one category, and it's the right one.
 5. Every number that's issued comes from one of that customer's ranges.
 6. Once a number is recorded as scanned at the dock, it stays shipped and isn't handed out.

@@ -108,6 +108,7 @@ reservations, clean stops, crashes, failed writes, scans, new ranges and changes
 - A history assumes one issuer at a time, and saves that take turns, are all or nothing, and last.
   Those come from locks and syncs, which are only tested. It also assumes that nobody puts back an
   old ledger.
+- A history takes each number that was written whole as used, so its waste leaves out lost output.
 - That the commands take just the steps of a history is tested, by comparing the two in
   src/history.tests.
 - A scan that's recorded after the issuer has looked at the ledger doesn't stop that one number,
@@ -123,6 +124,6 @@ reservations, clean stops, crashes, failed writes, scans, new ranges and changes
 - That each request gets a number, that a count within the allowance is accepted and written in full,
   that blocks follow the packing speed and what's left, and that a running issuer stops if an old
   ledger has lost its reservation, or after a write that failed.
-- The text of commands, scans and reports.
+- The text of commands, scans and reports, and that `main` passes on the options and the exit code.
 
 A ledger's checksum and its consistency are checked each time it's read.

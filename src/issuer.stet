@@ -67,7 +67,12 @@ pub fn run(store: Store, count: Int?, is_bulk: Bool) {
       or (last Store.load returned at_start and deliver.calls.size < at_start.allowance)
   }
 
-  // What a counted run has written and what it reserves never add up to more than its count.
+  // It writes no more than its count.
+  claim before deliver(_, _) {
+    if count is some(total) { deliver.calls.size < total }
+  }
+
+  // Nor do what it has written and what it reserves ever add up to more.
   claim never uses Ledger.reserve except [Ledger.renew]
   claim before Ledger.renew(_, _, _, needed) {
     if count is some(total) { needed is some(most) and deliver.calls.size + most <= total }
