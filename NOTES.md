@@ -14,6 +14,13 @@ None.
 7. Without `--bulk`, a run with `-n` never costs a customer more numbers than its allowance, even if
    all of its output is lost.
 8. A batch that has one of the customer's numbers twice never exits with 0.
+9. No number is ever on two of a customer's shipments, and every number on a shipment is shipped in
+   the report.
+10. A batch for one shipment that has a number from another never exits with 0.
+11. A closed shipment never changes.
+12. Even in a crash, a batch's scans and its loading are saved together or not at all, and so is an
+    unloading.
+13. `scan --check` changes nothing, and nor does a refused `scan`, `unload` or `close`.
 
 ## Other rules
 - Numbers are unique for each customer, so two customers may supply the same ones.
@@ -31,7 +38,8 @@ None.
   have been written, so a last line with no newline is no carton's number.
 - A batch of scans is saved when its input ends, so one that's interrupted records nothing.
 - A number that an earlier batch had is listed as "scanned before", but isn't an error, since a file
-  may be recorded twice.
+  may be recorded twice. With `--shipment`, one that's on another shipment, open or closed, is listed
+  as "already on shipment" instead. Those lines come oldest shipment first, above "scanned before".
 - Only a batch's first scan of one of the customer's numbers is classed by the ledger. Each further
   one counts as "repeated in this batch", and the batch is still recorded.
 - Every scan outside the customer's ranges is counted as outside, and only there. It's then dropped,
@@ -44,3 +52,16 @@ None.
   ahead of it at its next request, since it then takes a new block.
 - A running issuer stops if the ledger has lost its reservation, its place while it was idle, or any
   range, spent number or scan that the issuer has read there.
+- Counts never have commas.
+- A shipment belongs to one customer, so two customers may use the same ID. It can't be renamed,
+  removed or opened again.
+- A shipment's first batch creates it, even if that's empty or none of its numbers join.
+- Every number of a batch that's in the customer's ranges and on no other shipment joins, even one
+  that was never issued, or was scanned before.
+- A batch for a closed shipment is refused even if it's empty, and its scans aren't recorded.
+- `unload` counts each number once. It's refused as a whole if a line that isn't blank is not a number
+  on that shipment, and gives the first such line's position, counting blank ones, and what it has.
+- `scan --check` answers for the ledger as it is then, and holds no number for the load that follows.
+  It doesn't try the disk, so it can't foresee a save that fails.
+- `trace` refuses a number outside the ranges. What isn't a number of up to 18 digits is a wrong
+  command line.
