@@ -1,6 +1,7 @@
 // Reads a batch of dock scans, and says what's new or wrong in it.
 import ./ledger { Ledger }
 import ./numbers { Serial, SpanSet }
+import ./report
 
 pub type Batch {
   pub readonly numbers: List<Serial> = [],
@@ -65,10 +66,7 @@ pub fn Batch.summarize(self, ledger: Ledger) -> Summary {
     found.get_or_insert(finding, []).push(number)
   }
 
-  var summary = Summary {
-    text: "{sorted.size.with_noun("scan", "scans")}\n",
-    needs_attention: false,
-  }
+  var summary = Summary { text: "{report.counted(sorted.size, "scan")}\n", needs_attention: false }
 
   for finding in Finding.all {
     scans = found.get(finding) else continue

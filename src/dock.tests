@@ -37,6 +37,13 @@ test "a batch that's recorded again changes nothing" with scenarios {
   })
 }
 
+test "a count has no commas" with scenarios {
+  with_acme(() => {
+    expect cartons("scan acme", "7\n".repeat(1000)).stdout
+      == "1000 scans\n  1000 outside the customer's ranges: 7\n"
+  })
+}
+
 test "odd scans are pointed out, and the rest are still recorded" with scenarios {
   with_acme(() => {
     _ = cartons("issue acme -n 1")

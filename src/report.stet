@@ -25,3 +25,8 @@ fn format_range(range: Range, lists_numbers: Bool) -> Text {
 
   text
 }
+
+// `with_noun` would put commas in the count.
+pub fn counted(count: Int, noun: Str) -> Text {
+  if count == 1 { "1 {noun}" } else { "{count} {noun}s" }
+}

@@ -26,7 +26,7 @@ cat scans scans | cartons scan acme > summary || status=$?
 test "$status" = 3
 cut -d: -f1 summary > out
 diff - out <<END
-1,000,000 scans
+1000000 scans
   500000 scanned before
   500000 repeated in this batch
 END
