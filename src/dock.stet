@@ -36,7 +36,7 @@ table Finding | heading: Str                                 | is_listed: Bool |
 fn examine(ledger: Ledger, number: Serial, is_repeat: Bool) -> Finding {
   claim (result == :repeated) == (is_repeat and ledger.is_supplied(number))
 
-  range = ledger.ranges.first_where(each => each.numbers.has(number)) else return :foreign
+  range = ledger.range_of(number) else return :foreign
   if is_repeat { return :repeated }
   if range.scanned.has(number) { return :known }
   if number >= range.next { return :unissued }

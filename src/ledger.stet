@@ -3,6 +3,7 @@ import bytes { Bytes }
 import ./block { Block }
 import ./numbers { Serial, Span }
 import ./range { Range }
+import ./shipments { Id, Shipments }
 import ./sizing { Pace }
 
 // How many numbers one crash may waste.
@@ -10,7 +11,11 @@ pub type Allowance = Int where it >= 1, "must be at least 1, since a crash can a
 
 pub type Count = Int where it >= 1
 
-pub type Ledger { pub readonly allowance: Allowance, pub readonly ranges: List<Range> }
+pub type Ledger {
+  pub readonly allowance: Allowance,
+  pub readonly ranges: List<Range>,
+  pub readonly shipments: Shipments = shipments.empty,
+}
   // No number is in two ranges.
   // allow(slow-guard): ranges are added by hand, so a customer has hundreds at most.
   claim every i in 0..@ranges.size {
@@ -168,6 +173,10 @@ pub fn Ledger.set_allowance(edit self, allowance: Allowance) {
 
   if @reserved_count() > allowance { fail Refusal.over_allowance }
   @allowance = allowance
+}
+
+pub fn Ledger.range_of(self, number: Serial) -> read Range? {
+  @ranges.first_where(range => range.numbers.has(number))
 }
 
 pub fn Ledger.reserved_count(self) -> Int { @ranges.sum(range => range.next - range.settled) }
@@ -358,4 +367,10 @@ pub fn Ledger.record_scans(edit self, scans: [Serial]) {
   }
 
   for edit range in @ranges { range.record_scans(scans) }
+}
+
+// Puts on a shipment those of `numbers` that have been scanned, and that no other shipment has.
+pub fn Ledger.load(edit self, id: Id, numbers: [Serial]) {
+  scanned = numbers.filter(number => @range_of(number) is some(range) and range.scanned.has(number))
+  @shipments.load(id, scanned)
 }

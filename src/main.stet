@@ -8,6 +8,7 @@ import ./issuer
 import ./ledger { Allowance, Ledger }
 import ./numbers { Serial, Span }
 import ./report
+import ./shipments { Id, TypedId, to_id }
 import ./store { Customer, Store }
 
 // There's no other way to write a ledger.
@@ -31,8 +32,11 @@ type Command =
   | customer(name: Customer, Terms)  // register a customer, or change its allowance
   // add a range that the customer has supplied
   | add(customer: Customer, first: Serial, last: Serial)
-  | issue(customer: Customer, IssueOptions)     // print a number for each line of input
-  | scan(customer: Customer, file: cli.File?)   // record dock scans, one number on each line
+  | issue(customer: Customer, IssueOptions)  // print a number for each line of input
+  // record dock scans, one number on each line
+  | scan(customer: Customer, file: cli.File?, ScanOptions)
+  | shipments(customer: Customer)               // list the shipments, oldest first
+  | manifest(customer: Customer, id: TypedId)   // print a shipment's numbers
   | report(customer: Customer?, ReportOptions)  // account for every number
 
 data Terms {
@@ -44,12 +48,17 @@ data IssueOptions {
   bulk: Bool,    // let the count be more than the allowance, at your own risk
 } where count is not none or not bulk, "--bulk needs -n"
 
+data ScanOptions {
+  shipment: TypedId?,  // put the cartons on this shipment
+}
+
 data ReportOptions {
   numbers: Bool,  // list the numbers in each category
 }
 
 Options is cli.Cli { data as "-d --data FOLDER", command as "COMMAND" }
 IssueOptions is cli.Cli { count as "-n --count" }
+ScanOptions is cli.Cli { shipment as "--shipment ID" }
 
 fn set_terms(store: Store, terms: Terms) {
   store.create(terms.allowance)
@@ -75,7 +84,7 @@ fn issue(store: Store, options: IssueOptions) {
 }
 
 // The summary is made after the save, so that a running issuer doesn't have to wait for it.
-fn record_scans(store: Store, file: Path?) -> u8 {
+fn record_scans(store: Store, file: Path?, options: ScanOptions) -> u8 {
   // A batch that has one of the customer's numbers twice never exits with 0.
   claim if succeeds and result == 0 {
     last Store.decode returned ledger
@@ -83,18 +92,22 @@ fn record_scans(store: Store, file: Path?) -> u8 {
       and not dock.has_repeat(scans.numbers, ledger)
   }
 
+  shipment = options.shipment.map(typed => to_id(typed))
   var batch = Batch.new()
   io.reader_or_stdin(file).each_line(line => batch.add_line(line))
   before = store.change((edit ledger) => {
     was = copy ledger
     ledger.record_scans(batch.numbers)
+    if shipment is some(id) { ledger.load(id, batch.numbers) }
     was
   })
 
   summary = batch.summarize(before)
-  io.with_stdout(print => print(summary.text))
+  print(summary.text)
   if summary.needs_attention { 3 } else { 0 }
 }
+
+fn print(text: Str) { io.with_stdout(add => add(text)) }
 
 // A ledger that can't be read doesn't keep the others out of the report.
 fn print_reports(stores: [Store], options: ReportOptions) -> u8 {
@@ -105,7 +118,7 @@ fn print_reports(stores: [Store], options: ReportOptions) -> u8 {
       continue
     }
 
-    io.with_stdout(print => print(report.format(store.customer, ledger, options.numbers)))
+    print(report.format(store.customer, ledger, options.numbers))
   }
 
   exit_code
@@ -116,7 +129,9 @@ fn run(data: Path, command: Command) -> u8 {
     :customer(name, terms) => set_terms(Store(data, name), terms)
     :add(name, first, last) => add_range(Store(data, name), first, last)
     :issue(name, options) => issue(Store(data, name), options)
-    :scan(name, file) => return record_scans(Store(data, name), file?.path())
+    :scan(name, file, options) => return record_scans(Store(data, name), file?.path(), options)
+    :shipments(name) => print(report.list_shipments(Store(data, name).load().shipments))
+    :manifest(name, id) => print(report.manifest(Store(data, name).load().shipments, to_id(id)))
     :report(some(name), options) => return print_reports([Store(data, name)], options)
     :report(none, options) => return print_reports(Store.list(data), options)
   }

@@ -1,7 +1,8 @@
-// Lays out a customer's report.
+// Lays out a customer's report, and what's on its shipments.
 import ./accounting { Category, Piece }
 import ./ledger { Ledger }
 import ./range { Range }
+import ./shipments { Id, Shipments }
 
 pub fn format(customer: Str, ledger: Ledger, lists_numbers: Bool) -> Text {
   var text = "{customer}: allowance {ledger.allowance} per crash\n"
@@ -23,6 +24,21 @@ fn format_range(range: Range, lists_numbers: Bool) -> Text {
     text.add("    ({range.reserved().label()} is held by an issuer that's running or was killed)\n")
   }
 
+  text
+}
+
+pub fn list_shipments(shipments: Shipments) -> Text {
+  var text = ""
+  for shipment in shipments.all {
+    text.add("{shipment.id}: {counted(shipment.cartons.size, "carton")}, open\n")
+  }
+
+  text
+}
+
+pub fn manifest(shipments: Shipments, id: Id) -> Text {
+  var text = ""
+  for number in shipments.all[shipments.find(id)].cartons { text.add("{number}\n") }
   text
 }
 

@@ -34,6 +34,16 @@ pub fn listing() -> Text {
   lines[2..].join(", ")
 }
 
+pub fn load(shipment: Str, numbers: [Int]) -> CommandResult {
+  cartons("scan acme --shipment {shipment}", numbers.map(number => "{number}\n").join(""))
+}
+
+pub fn manifest(shipment: Str) -> List<Int> {
+  listed = cartons("manifest acme {shipment}")
+  expect listed.exit_code == 0
+  numbers_in(listed.stdout)
+}
+
 pub fn saved_ledger(customer: Str) -> Ledger {
   saved = read_file_bytes("plant/{customer}/ledger") else panic("the customer has a ledger")
   bytes.try_decode<Ledger>(saved[..saved.size - 4]) else panic("the ledger isn't damaged")

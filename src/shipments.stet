@@ -1,0 +1,79 @@
+// Which cartons are on which of a customer's trucks.
+import bytes { Bytes }
+import ./numbers { Serial }
+
+// An ID as someone typed it, in either case.
+pub type TypedId = Text
+  where is_id(it),
+    "must have 1 to 40 ASCII letters, digits and hyphens, and not begin with a hyphen"
+
+pub type Id = Text where is_id(it) and it == it.upper_ascii()
+
+fn is_id(text: Str) -> Bool {
+  1 <= text.size <= 40
+    and text[0] != '-'
+    and text.bytes.all(byte => byte is 'a'..='z' | 'A'..='Z' | '0'..='9' | '-')
+}
+
+pub fn to_id(typed: TypedId) -> Id { Id(typed.upper_ascii()) }
+
+pub type Shipment {
+  pub readonly id: Id,
+
+  // The issuer reads and saves these with every block, and a plain list is much quicker than spans.
+  pub readonly cartons: List<Serial>,
+}
+  // They're in order, and none is there twice.
+  claim every i in 1..@cartons.size { @cartons[i - 1] < @cartons[i] }
+
+pub Shipment is Bytes
+
+fn Shipment.new(id: Id) -> Shipment { Shipment { id, cartons: [] } }
+
+fn Shipment.add(edit self, numbers: [Serial]) {
+  @cartons.extend(numbers)
+  @cartons.sort()
+  @cartons.dedup()
+}
+
+// The oldest comes first.
+pub type Shipments { pub readonly all: List<Shipment> }
+
+pub Shipments is Bytes
+
+pub const empty = Shipments { all: [] }
+
+pub type Refusal = unknown(Id)
+
+pub Refusal is Shown {
+  fn text(self) -> LogLine {
+    match self {
+      :unknown(id) => "there's no shipment named {id}"
+    }
+  }
+}
+
+pub fn Shipments.find(self, id: Id) -> Size {
+  @all.find_where(shipment => shipment.id == id) else fail Refusal.unknown(id)
+}
+
+// Those of `numbers` that are on a shipment other than `id`.
+pub fn Shipments.elsewhere(self, id: Id, numbers: [Serial]) -> Set<Serial> {
+  wanted = Set.of(numbers)
+  var found = Set<Serial>()
+  for shipment in @all {
+    if shipment.id != id {
+      found.extend(shipment.cartons.filter(number => wanted.has(number)))
+    }
+  }
+
+  found
+}
+
+// Creates the shipment if it's new. A number that's on another one stays there.
+pub fn Shipments.load(edit self, id: Id, numbers: [Serial]) {
+  if not @all.any(shipment => shipment.id == id) { @all.push(Shipment(id)) }
+  at = @find(id)
+  taken = @elsewhere(id, numbers)
+  @all[at].add(numbers.filter(number => not taken.has(number)))
+}

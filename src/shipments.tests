@@ -1,0 +1,79 @@
+import server/scenarios { CommandResult, read_file_bytes, write_file }
+import ./scenes { cartons, listing, load, manifest, refusal, with_acme }
+
+test "the first batch creates a shipment, and later ones add to it" with scenarios {
+  with_acme(() => {
+    _ = cartons("issue acme -n 8")
+    expect cartons("shipments acme") == CommandResult {}
+    expect load("z-9", []) == CommandResult { stdout: "0 scans\n" }
+    expect load("t1", [103, 100]) == CommandResult { stdout: "2 scans\n  2 shipped\n" }
+
+    write_file("truck", "103\n101\n")
+    expect cartons("scan acme truck --shipment T1")
+      == CommandResult { stdout: "2 scans\n  1 shipped\n  1 scanned before: 103\n" }
+    expect load("A", [107]).exit_code == 0
+
+    expect cartons("shipments acme").stdout
+      == "Z-9: 0 cartons, open\nT1: 3 cartons, open\nA: 1 carton, open\n"
+    expect cartons("manifest acme t1") == CommandResult { stdout: "100\n101\n103\n" }
+    expect cartons("manifest acme Z-9") == CommandResult {}
+    expect listing()
+      == "shipped 100-101, issued 102, shipped 103, issued 104-106, shipped 107, untouched 108-999"
+  })
+}
+
+test "every number in the ranges joins, unless it's on another shipment" with scenarios {
+  with_acme(() => {
+    _ = cartons("issue acme -n 3")
+    _ = cartons("scan acme", "100")
+    _ = load("T1", [101])
+    _ = load("T2", [500, 7, 102, 101, 100, 102])
+    expect manifest("T1") == [101] and manifest("T2") == [100, 102, 500]
+  })
+}
+
+test "a scan without a shipment touches none" with scenarios {
+  with_acme(() => {
+    _ = cartons("issue acme -n 2")
+    _ = load("T1", [100])
+    expect cartons("scan acme", "100\n101")
+      == CommandResult { stdout: "2 scans\n  1 shipped\n  1 scanned before: 100\n" }
+    expect cartons("shipments acme").stdout == "T1: 1 carton, open\n"
+  })
+}
+
+test "each customer has its own shipments" with scenarios {
+  with_acme(() => {
+    expect cartons("customer sol --allowance 1") == CommandResult {}
+    expect cartons("add sol 100 999") == CommandResult {}
+    _ = load("T-1", [100])
+    expect cartons("manifest sol t-1") == refusal("there's no shipment named T-1")
+
+    _ = cartons("scan sol --shipment T2", "100")
+    expect cartons("manifest sol T2").stdout == "100\n"
+    expect cartons("shipments acme").stdout == "T-1: 1 carton, open\n"
+    expect cartons("shipments acne") == refusal("there's no customer named acne")
+  })
+}
+
+test "any other ID is a wrong command line" with scenarios {
+  with_acme(() => {
+    longest = "9{"a-".repeat(19)}z"
+    expect load(longest, []).exit_code == 0
+    expect cartons("shipments acme").stdout == "{longest.upper_ascii()}: 0 cartons, open\n"
+
+    before = read_file_bytes("plant/acme/ledger")
+    id = each("", "-", "-1", "-a", "a_1", "a.b", "a/b", "ñ", "a".repeat(41))
+    expect cartons("scan acme --shipment={id}", "100").exit_code == 2
+    expect cartons("manifest acme -- {id}").exit_code == 2
+    expect read_file_bytes("plant/acme/ledger") == before
+  })
+}
+
+test "a shipment's count has no commas" with scenarios {
+  with_acme(() => {
+    expect cartons("add acme 1000 1999") == CommandResult {}
+    _ = load("T1", List.filled_by(1000, i => 1000 + i))
+    expect cartons("shipments acme").stdout == "T1: 1000 cartons, open\n"
+  })
+}
