@@ -2,6 +2,7 @@
 import ./ledger { Ledger }
 import ./numbers { Serial, SpanSet }
 import ./report
+import ./shipments { Id, Shipments }
 
 pub type Batch {
   pub readonly numbers: List<Serial> = [],
@@ -27,17 +28,19 @@ table Finding | heading: Str                                 | is_listed: Bool |
   ordinary    | "shipped"                                    | false           | false
   reserved    | "shipped from a block that's still reserved" | true            | false
   recovered   | "shipped from abandoned blocks"              | true            | false
+  taken       | "already on shipment"                        | true            | true
   known       | "scanned before"                             | true            | false
   repeated    | "repeated in this batch"                     | true            | true
   unissued    | "never issued, and now withheld"             | true            | true
   foreign     | "outside the customer's ranges"              | true            | true
 }
 
-fn examine(ledger: Ledger, number: Serial, is_repeat: Bool) -> Finding {
+fn examine(ledger: Ledger, number: Serial, is_repeat: Bool, is_taken: Bool) -> Finding {
   claim (result == :repeated) == (is_repeat and ledger.is_supplied(number))
 
   range = ledger.range_of(number) else return :foreign
   if is_repeat { return :repeated }
+  if is_taken { return :taken }
   if range.scanned.has(number) { return :known }
   if number >= range.next { return :unissued }
   if number >= range.settled { return :reserved }
@@ -52,17 +55,19 @@ pub spec fn has_repeat(scans: [Serial], ledger: Ledger) -> Bool {
 pub data Summary { text: Text, needs_attention: Bool }
 
 // Compares a batch with the ledger as it was before the batch was recorded.
-pub fn Batch.summarize(self, ledger: Ledger) -> Summary {
+pub fn Batch.summarize(self, ledger: Ledger, shipment: Id?) -> Summary {
   claim if has_repeat(@numbers, ledger) { result.needs_attention }
 
   sorted = @numbers.sorted()
+  taken = if shipment is some(id) { ledger.shipments.elsewhere(id, sorted) } else { Set<Serial>() }
   var found = Map<Finding, List<Serial>>()
   for at, number in sorted {
     invariant every i in 1..at {
       if sorted[i - 1] == sorted[i] and ledger.is_supplied(sorted[i]) { found.has(:repeated) }
     }
 
-    finding = examine(ledger, number, is_repeat: at > 0 and sorted[at - 1] == number)
+    is_repeat = at > 0 and sorted[at - 1] == number
+    finding = examine(ledger, number, is_repeat, is_taken: taken.has(number))
     found.get_or_insert(finding, []).push(number)
   }
 
@@ -70,8 +75,13 @@ pub fn Batch.summarize(self, ledger: Ledger) -> Summary {
 
   for finding in Finding.all {
     scans = found.get(finding) else continue
-    details = if finding.is_listed { ": {as_spans(scans)}" } else { "" }
-    summary.text.add("  {scans.size} {finding.heading}{details}\n")
+    if finding is :taken {
+      summary.text.add(list_taken(ledger.shipments, taken))
+    } else {
+      details = if finding.is_listed { ": {as_spans(scans)}" } else { "" }
+      summary.text.add("  {scans.size} {finding.heading}{details}\n")
+    }
+
     if finding.needs_attention { summary.needs_attention = true }
   }
 
@@ -81,6 +91,18 @@ pub fn Batch.summarize(self, ledger: Ledger) -> Summary {
   }
 
   summary
+}
+
+// Gives a line to each shipment that has any of these numbers.
+fn list_taken(shipments: Shipments, taken: Set<Serial>) -> Text {
+  var text = ""
+  for shipment in shipments.all {
+    aboard = shipment.cartons.filter(number => taken.has(number))
+    if aboard.is_empty() { continue }
+    text.add("  {aboard.size} {Finding.taken.heading} {shipment.id}: {as_spans(aboard)}\n")
+  }
+
+  text
 }
 
 fn as_spans(values: [Serial]) -> Text {

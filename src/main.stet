@@ -88,7 +88,7 @@ fn record_scans(store: Store, file: Path?, options: ScanOptions) -> u8 {
   // A batch that has one of the customer's numbers twice never exits with 0.
   claim if succeeds and result == 0 {
     last Store.decode returned ledger
-      and last Batch.summarize(scans, _) returned _
+      and last Batch.summarize(scans, _, _) returned _
       and not dock.has_repeat(scans.numbers, ledger)
   }
 
@@ -102,7 +102,7 @@ fn record_scans(store: Store, file: Path?, options: ScanOptions) -> u8 {
     was
   })
 
-  summary = batch.summarize(before)
+  summary = batch.summarize(before, shipment)
   print(summary.text)
   if summary.needs_attention { 3 } else { 0 }
 }

@@ -1,5 +1,5 @@
 import server/scenarios { CommandResult, read_file_bytes, write_file }
-import ./scenes { cartons, listing, load, manifest, refusal, with_acme }
+import ./scenes { cartons, issuer_in_mid_block, listing, load, manifest, refusal, with_acme }
 
 test "the first batch creates a shipment, and later ones add to it" with scenarios {
   with_acme(() => {
@@ -29,6 +29,42 @@ test "every number in the ranges joins, unless it's on another shipment" with sc
     _ = load("T1", [101])
     _ = load("T2", [500, 7, 102, 101, 100, 102])
     expect manifest("T1") == [101] and manifest("T2") == [100, 102, 500]
+  })
+}
+
+test "a carton on two trucks needs attention, but a file that's loaded again doesn't"
+    with scenarios {
+  with_acme(() => {
+    _ = cartons("issue acme -n 3")
+    expect load("T1", [100, 101]).exit_code == 0
+    expect load("T1", [100, 101])
+      == CommandResult { stdout: "2 scans\n  2 scanned before: 100-101\n" }
+    expect load("T2", [101, 102]) == CommandResult {
+      exit_code: 3,
+      stdout: "2 scans\n  1 shipped\n  1 already on shipment T1: 101\n",
+    }
+
+    expect manifest("T1") == [100, 101] and manifest("T2") == [102]
+  })
+}
+
+test "each shipment that has some of a batch gets a line, oldest first" with scenarios {
+  with_acme(() => {
+    issuer_in_mid_block().signal(:kill)
+    _ = load("Z", [103, 104, 106])
+    _ = load("M", [102])
+    _ = load("B", [105])
+    _ = load("A", [100])
+    expect load("B", [100, 101, 103, 104, 105, 106, 108, 100]).stdout == """
+      8 scans
+        1 shipped
+        1 shipped from a block that's still reserved: 108
+        3 already on shipment Z: 103-104, 106
+        1 already on shipment A: 100
+        1 scanned before: 105
+        1 repeated in this batch: 100
+
+      """
   })
 }
 
