@@ -374,3 +374,5 @@ pub fn Ledger.load(edit self, id: Id, numbers: [Serial]) {
   scanned = numbers.filter(number => @range_of(number) is some(range) and range.scanned.has(number))
   @shipments.load(id, scanned)
 }
+
+pub fn Ledger.close(edit self, id: Id) { @shipments.close(id) }

@@ -35,6 +35,7 @@ type Command =
   | issue(customer: Customer, IssueOptions)  // print a number for each line of input
   // record dock scans, one number on each line
   | scan(customer: Customer, file: cli.File?, ScanOptions)
+  | close(customer: Customer, id: TypedId)      // seal a shipment when its truck leaves
   | shipments(customer: Customer)               // list the shipments, oldest first
   | manifest(customer: Customer, id: TypedId)   // print a shipment's numbers
   | report(customer: Customer?, ReportOptions)  // account for every number
@@ -130,6 +131,7 @@ fn run(data: Path, command: Command) -> u8 {
     :add(name, first, last) => add_range(Store(data, name), first, last)
     :issue(name, options) => issue(Store(data, name), options)
     :scan(name, file, options) => return record_scans(Store(data, name), file?.path(), options)
+    :close(name, id) => Store(data, name).change((edit ledger) => ledger.close(to_id(id)))
     :shipments(name) => print(report.list_shipments(Store(data, name).load().shipments))
     :manifest(name, id) => print(report.manifest(Store(data, name).load().shipments, to_id(id)))
     :report(some(name), options) => return print_reports([Store(data, name)], options)

@@ -4,7 +4,7 @@ import server/scenarios {
   CommandResult, check_all_or_nothing, check_concurrent, main_host, read_file_bytes, run_command,
   write_file,
 }
-import ./scenes { cartons, listing, refusal, with_acme }
+import ./scenes { cartons, listing, load, manifest, refusal, with_acme }
 
 test "the report has every range of every customer" with scenarios {
   with_acme(() => {
@@ -76,6 +76,16 @@ test "a ledger that the first release saved still reads" with scenarios {
     expect listing().starts_with(
       "shipped 100, issued 101, doubtful 102, issued 103-104, untouched 105-998, shipped 999,"
     )
+  })
+}
+
+test "a ledger from before shipments has none, and its scanned numbers may join one"
+    with scenarios {
+  with_acme(() => {
+    write_file("plant/acme/ledger", codec.from_hex(first_release_ledger) else panic("it's hex"))
+    expect cartons("shipments acme") == CommandResult {}
+    expect load("T1", [100]) == CommandResult { stdout: "1 scan\n  1 scanned before: 100\n" }
+    expect manifest("T1") == [100]
   })
 }
 

@@ -30,7 +30,8 @@ fn format_range(range: Range, lists_numbers: Bool) -> Text {
 pub fn list_shipments(shipments: Shipments) -> Text {
   var text = ""
   for shipment in shipments.all {
-    text.add("{shipment.id}: {counted(shipment.cartons.size, "carton")}, open\n")
+    state = if shipment.is_closed { "closed" } else { "open" }
+    text.add("{shipment.id}: {counted(shipment.cartons.size, "carton")}, {state}\n")
   }
 
   text

@@ -19,6 +19,7 @@ pub fn to_id(typed: TypedId) -> Id { Id(typed.upper_ascii()) }
 
 pub type Shipment {
   pub readonly id: Id,
+  pub readonly is_closed: Bool,
 
   // The issuer reads and saves these with every block, and a plain list is much quicker than spans.
   pub readonly cartons: List<Serial>,
@@ -28,7 +29,7 @@ pub type Shipment {
 
 pub Shipment is Bytes
 
-fn Shipment.new(id: Id) -> Shipment { Shipment { id, cartons: [] } }
+fn Shipment.new(id: Id) -> Shipment { Shipment { id, is_closed: false, cartons: [] } }
 
 fn Shipment.add(edit self, numbers: [Serial]) {
   @cartons.extend(numbers)
@@ -43,18 +44,25 @@ pub Shipments is Bytes
 
 pub const empty = Shipments { all: [] }
 
-pub type Refusal = unknown(Id)
+pub type Refusal = unknown(Id) | closed(Id)
 
 pub Refusal is Shown {
   fn text(self) -> LogLine {
     match self {
       :unknown(id) => "there's no shipment named {id}"
+      :closed(id) => "shipment {id} is closed"
     }
   }
 }
 
 pub fn Shipments.find(self, id: Id) -> Size {
   @all.find_where(shipment => shipment.id == id) else fail Refusal.unknown(id)
+}
+
+fn Shipments.find_open(self, id: Id) -> Size {
+  at = @find(id)
+  if @all[at].is_closed { fail Refusal.closed(id) }
+  at
 }
 
 // Those of `numbers` that are on a shipment other than `id`.
@@ -73,7 +81,9 @@ pub fn Shipments.elsewhere(self, id: Id, numbers: [Serial]) -> Set<Serial> {
 // Creates the shipment if it's new. A number that's on another one stays there.
 pub fn Shipments.load(edit self, id: Id, numbers: [Serial]) {
   if not @all.any(shipment => shipment.id == id) { @all.push(Shipment(id)) }
-  at = @find(id)
+  at = @find_open(id)
   taken = @elsewhere(id, numbers)
   @all[at].add(numbers.filter(number => not taken.has(number)))
 }
+
+pub fn Shipments.close(edit self, id: Id) { @all[@find(id)].is_closed = true }

@@ -113,3 +113,23 @@ test "a shipment's count has no commas" with scenarios {
     expect cartons("shipments acme").stdout == "T1: 1000 cartons, open\n"
   })
 }
+
+test "a closed shipment takes no batch, and keeps its cartons from the others" with scenarios {
+  with_acme(() => {
+    _ = cartons("issue acme -n 3")
+    _ = load("T1", [100])
+    expect cartons("close acme t1") == CommandResult {}
+
+    before = read_file_bytes("plant/acme/ledger")
+    expect cartons("close acme T1") == CommandResult {}
+    expect cartons("close acme T2") == refusal("there's no shipment named T2")
+    expect cartons("scan acme --shipment t1", each("", "100", "101", "7\nx"))
+      == refusal("shipment T1 is closed")
+    expect read_file_bytes("plant/acme/ledger") == before
+
+    expect load("T2", [100])
+      == CommandResult { exit_code: 3, stdout: "1 scan\n  1 already on shipment T1: 100\n" }
+    expect cartons("shipments acme").stdout == "T1: 1 carton, closed\nT2: 0 cartons, open\n"
+    expect manifest("T1") == [100]
+  })
+}
