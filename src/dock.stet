@@ -1,14 +1,19 @@
 // Reads a batch of dock scans, and says what's new or wrong in it.
+import error
 import ./ledger { Ledger }
 import ./numbers { Serial, SpanSet }
 import ./report
-import ./shipments { Id, Shipments }
+import ./shipments { Id, Shipment, Shipments }
 
 pub type Batch {
   pub readonly numbers: List<Serial> = [],
+  number_lines: List<Serial> = [],  // the line that each of those is on
   unreadable_lines: List<Serial> = [],
+  first_unreadable: Line? = none,
   line_count: Size = 0,
 }
+
+data Line { position: Serial, text: Text }
 
 pub fn Batch.new() -> Batch { Batch {} }
 
@@ -17,12 +22,39 @@ pub fn Batch.add_line(edit self, line: [u8]) {
   digits = line.trim()
   if digits.is_empty() { return }
   match parse_serial(digits) {
-    some(number) => @numbers.push(number)
-    none => @unreadable_lines.push(@line_count)
+    some(number) => {
+      @numbers.push(number)
+      @number_lines.push(@line_count)
+    }
+    none => {
+      @unreadable_lines.push(@line_count)
+      if @first_unreadable is none {
+        @first_unreadable = Line { position: @line_count, text: digits.utf8_lossy() }
+      }
+    }
   }
 }
 
 fn parse_serial(digits: [u8]) -> Serial? { Serial.of(try digits.parse_digits(10)) }
+
+// Refuses the batch if a line that isn't blank is not a number on this shipment.
+fn Batch.check_aboard(self, shipment: Shipment) {
+  aboard = Set.of(shipment.cartons)
+  var wrong = List<Line>()
+  if @first_unreadable is some(line) { wrong.push(line) }
+  if @numbers.find_where(number => not aboard.has(number)) is some(at) {
+    wrong.push(Line { position: @number_lines[at], text: "{@numbers[at]}" })
+  }
+
+  first = wrong.min_by(line => line.position) else return
+  fail error.other("line {first.position} isn't a number on shipment {shipment.id}: {first.text}")
+}
+
+// Takes all of the batch off a shipment, or none of it. Returns how many cartons came off.
+pub fn Batch.unload(self, edit ledger: Ledger, id: Id) -> Int {
+  @check_aboard(ledger.shipments.all[ledger.shipments.find_open(id)])
+  ledger.unload(id, @numbers)
+}
 
 table Finding | heading: Str                                 | is_listed: Bool | needs_attention: Bool {
   ordinary    | "shipped"                                    | false           | false

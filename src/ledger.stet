@@ -375,4 +375,7 @@ pub fn Ledger.load(edit self, id: Id, numbers: [Serial]) {
   @shipments.load(id, scanned)
 }
 
+// Takes cartons off a shipment, and returns how many. They stay scanned.
+pub fn Ledger.unload(edit self, id: Id, numbers: [Serial]) -> Int { @shipments.unload(id, numbers) }
+
 pub fn Ledger.close(edit self, id: Id) { @shipments.close(id) }

@@ -35,6 +35,8 @@ type Command =
   | issue(customer: Customer, IssueOptions)  // print a number for each line of input
   // record dock scans, one number on each line
   | scan(customer: Customer, file: cli.File?, ScanOptions)
+  // take cartons off a shipment, one number on each line
+  | unload(customer: Customer, id: TypedId, file: cli.File?)
   | close(customer: Customer, id: TypedId)      // seal a shipment when its truck leaves
   | shipments(customer: Customer)               // list the shipments, oldest first
   | manifest(customer: Customer, id: TypedId)   // print a shipment's numbers
@@ -84,6 +86,12 @@ fn issue(store: Store, options: IssueOptions) {
   if received is some(signal) { Signals.exit_with_signal(signal) }
 }
 
+fn read_batch(file: Path?) -> Batch {
+  var batch = Batch.new()
+  io.reader_or_stdin(file).each_line(line => batch.add_line(line))
+  batch
+}
+
 // The summary is made after the save, so that a running issuer doesn't have to wait for it.
 fn record_scans(store: Store, file: Path?, options: ScanOptions) -> u8 {
   // A batch that has one of the customer's numbers twice never exits with 0.
@@ -94,8 +102,7 @@ fn record_scans(store: Store, file: Path?, options: ScanOptions) -> u8 {
   }
 
   shipment = options.shipment.map(typed => to_id(typed))
-  var batch = Batch.new()
-  io.reader_or_stdin(file).each_line(line => batch.add_line(line))
+  batch = read_batch(file)
   before = store.change((edit ledger) => {
     was = copy ledger
     ledger.record_scans(batch.numbers)
@@ -106,6 +113,12 @@ fn record_scans(store: Store, file: Path?, options: ScanOptions) -> u8 {
   summary = batch.summarize(before, shipment)
   print(summary.text)
   if summary.needs_attention { 3 } else { 0 }
+}
+
+fn unload(store: Store, id: Id, file: Path?) {
+  batch = read_batch(file)
+  count = store.change((edit ledger) => batch.unload(edit ledger, id))
+  print("{count} unloaded\n")
 }
 
 fn print(text: Str) { io.with_stdout(add => add(text)) }
@@ -131,6 +144,7 @@ fn run(data: Path, command: Command) -> u8 {
     :add(name, first, last) => add_range(Store(data, name), first, last)
     :issue(name, options) => issue(Store(data, name), options)
     :scan(name, file, options) => return record_scans(Store(data, name), file?.path(), options)
+    :unload(name, id, file) => unload(Store(data, name), to_id(id), file?.path())
     :close(name, id) => Store(data, name).change((edit ledger) => ledger.close(to_id(id)))
     :shipments(name) => print(report.list_shipments(Store(data, name).load().shipments))
     :manifest(name, id) => print(report.manifest(Store(data, name).load().shipments, to_id(id)))

@@ -37,6 +37,14 @@ fn Shipment.add(edit self, numbers: [Serial]) {
   @cartons.dedup()
 }
 
+// Returns how many of them were aboard.
+fn Shipment.remove(edit self, numbers: [Serial]) -> Int {
+  leaving = Set.of(numbers)
+  before = @cartons.size
+  @cartons.retain(number => not leaving.has(number))
+  before - @cartons.size
+}
+
 // The oldest comes first.
 pub type Shipments { pub readonly all: List<Shipment> }
 
@@ -59,7 +67,7 @@ pub fn Shipments.find(self, id: Id) -> Size {
   @all.find_where(shipment => shipment.id == id) else fail Refusal.unknown(id)
 }
 
-fn Shipments.find_open(self, id: Id) -> Size {
+pub fn Shipments.find_open(self, id: Id) -> Size {
   at = @find(id)
   if @all[at].is_closed { fail Refusal.closed(id) }
   at
@@ -84,6 +92,10 @@ pub fn Shipments.load(edit self, id: Id, numbers: [Serial]) {
   at = @find_open(id)
   taken = @elsewhere(id, numbers)
   @all[at].add(numbers.filter(number => not taken.has(number)))
+}
+
+pub fn Shipments.unload(edit self, id: Id, numbers: [Serial]) -> Int {
+  @all[@find_open(id)].remove(numbers)
 }
 
 pub fn Shipments.close(edit self, id: Id) { @all[@find(id)].is_closed = true }

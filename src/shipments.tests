@@ -101,7 +101,10 @@ test "any other ID is a wrong command line" with scenarios {
     before = read_file_bytes("plant/acme/ledger")
     id = each("", "-", "-1", "-a", "a_1", "a.b", "a/b", "ñ", "a".repeat(41))
     expect cartons("scan acme --shipment={id}", "100").exit_code == 2
-    expect cartons("manifest acme -- {id}").exit_code == 2
+    for command in ["manifest", "close", "unload"] {
+      expect cartons("{command} acme -- {id}").exit_code == 2
+    }
+
     expect read_file_bytes("plant/acme/ledger") == before
   })
 }
@@ -131,5 +134,47 @@ test "a closed shipment takes no batch, and keeps its cartons from the others" w
       == CommandResult { exit_code: 3, stdout: "1 scan\n  1 already on shipment T1: 100\n" }
     expect cartons("shipments acme").stdout == "T1: 1 carton, closed\nT2: 0 cartons, open\n"
     expect manifest("T1") == [100]
+  })
+}
+
+test "unloaded cartons stay shipped, and may join any open shipment" with scenarios {
+  with_acme(() => {
+    _ = cartons("issue acme -n 4")
+    _ = load("T1", [100, 101, 102, 103])
+    write_file("left", "103\r\n\n 0101 \n103")
+    expect cartons("unload acme t1 left") == CommandResult { stdout: "2 unloaded\n" }
+    expect cartons("unload acme T1") == CommandResult { stdout: "0 unloaded\n" }
+    expect manifest("T1") == [100, 102] and listing() == "shipped 100-103, untouched 104-999"
+
+    expect load("T2", [103]) == CommandResult { stdout: "1 scan\n  1 scanned before: 103\n" }
+    expect load("T1", [101]).exit_code == 0
+    expect manifest("T1") == [100, 101, 102] and manifest("T2") == [103]
+  })
+}
+
+test "an unloading with a wrong line is refused, and names the first" with scenarios {
+  with_acme(() => {
+    _ = load("T1", [100, 101])
+    _ = load("T2", [102])
+    _ = cartons("scan acme", "103")
+    before = read_file_bytes("plant/acme/ledger")
+
+    // These are on another shipment, on none, never scanned, foreign and unreadable.
+    first = each("102", "103", "104", "7", "1O1", "99999999999999999999")
+    expect cartons("unload acme T1", "100\n\n{first}\n101\n{each("", "1", "x")}")
+      == refusal("line 3 isn't a number on shipment T1: {first}")
+    expect read_file_bytes("plant/acme/ledger") == before
+  })
+}
+
+test "a closed or unknown shipment can't be unloaded" with scenarios {
+  with_acme(() => {
+    _ = load("T1", [100])
+    _ = cartons("close acme T1")
+    before = read_file_bytes("plant/acme/ledger")
+    input = each("", "100", "101")
+    expect cartons("unload acme T1", input) == refusal("shipment T1 is closed")
+    expect cartons("unload acme T2", input) == refusal("there's no shipment named T2")
+    expect read_file_bytes("plant/acme/ledger") == before
   })
 }
