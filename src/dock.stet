@@ -37,6 +37,14 @@ pub fn Batch.add_line(edit self, line: [u8]) {
 
 fn parse_serial(digits: [u8]) -> Serial? { Serial.of(try digits.parse_digits(10)) }
 
+// Records the scans, and loads them if they're for a shipment. Returns the ledger as it was.
+pub fn Batch.record(self, edit ledger: Ledger, shipment: Id?) -> Ledger {
+  was = copy ledger
+  ledger.record_scans(@numbers)
+  if shipment is some(id) { ledger.load(id, @numbers) }
+  was
+}
+
 // Refuses the batch if a line that isn't blank is not a number on this shipment.
 fn Batch.check_aboard(self, shipment: Shipment) {
   aboard = Set.of(shipment.cartons)

@@ -53,6 +53,7 @@ data IssueOptions {
 
 data ScanOptions {
   shipment: TypedId?,  // put the cartons on this shipment
+  check: Bool,         // say what recording would do, and change nothing
 }
 
 data ReportOptions {
@@ -103,15 +104,16 @@ fn record_scans(store: Store, file: Path?, options: ScanOptions) -> u8 {
 
   shipment = options.shipment.map(typed => to_id(typed))
   batch = read_batch(file)
-  before = store.change((edit ledger) => {
-    was = copy ledger
-    ledger.record_scans(batch.numbers)
-    if shipment is some(id) { ledger.load(id, batch.numbers) }
-    was
-  })
+  before = if options.check {
+    var unsaved = store.load()
+    batch.record(edit unsaved, shipment)
+  } else {
+    store.change((edit ledger) => batch.record(edit ledger, shipment))
+  }
 
   summary = batch.summarize(before, shipment)
   print(summary.text)
+  if options.check { print("nothing was recorded\n") }
   if summary.needs_attention { 3 } else { 0 }
 }
 

@@ -178,3 +178,60 @@ test "a closed or unknown shipment can't be unloaded" with scenarios {
     expect read_file_bytes("plant/acme/ledger") == before
   })
 }
+
+test "a check answers as recording would, and changes nothing" with scenarios {
+  with_acme(() => {
+    _ = cartons("issue acme -n 3")
+    _ = load("OPEN", [100])
+    _ = load("GONE", [101])
+    _ = cartons("close acme GONE")
+
+    option = each("", " --shipment open", " --shipment gone", " --shipment new")
+    command = "scan {each("acme", "acne", "acme no-file")}{option}"
+    input = each("", "100\n102", "101\n500\nx")
+    before = read_file_bytes("plant/acme/ledger")
+    checked = cartons("{command} --check", input)
+    expect read_file_bytes("plant/acme/ledger") == before
+
+    recorded = cartons(command, input)
+    ending = if recorded.exit_code == 1 { "" } else { "nothing was recorded\n" }
+    expect checked == CommandResult { ..recorded, stdout: recorded.stdout + ending }
+  })
+}
+
+test "two trucks are loaded, and a third is tried" with scenarios {
+  with_acme(() => {
+    expect cartons("customer sol --allowance 10") == CommandResult {}
+    expect cartons("add sol 1000 9999") == CommandResult {}
+    expect cartons("issue sol -n 8").stdout == "1000\n1001\n1002\n1003\n1004\n1005\n1006\n1007\n"
+    expect cartons("scan sol --shipment t1", "1003\n1000\n1002\n1001\n")
+      == CommandResult { stdout: "4 scans\n  4 shipped\n" }
+    expect cartons("unload sol T1", "1003\n\n01003\n") == CommandResult { stdout: "1 unloaded\n" }
+
+    second = cartons("scan sol --shipment T2", "1004\n1002\n1003\n1001\n5000\n1001\n7\n1004\n")
+    expect second.exit_code == 3
+    expect second.stdout == """
+      8 scans
+        1 shipped
+        2 already on shipment T1: 1001-1002
+        1 scanned before: 1003
+        2 repeated in this batch: 1001, 1004
+        1 never issued, and now withheld: 5000
+        1 outside the customer's ranges: 7
+
+      """
+
+    third = cartons("scan sol --shipment T3 --check", "1003\n1005\n1000\n")
+    expect third.exit_code == 3
+    expect third.stdout == """
+      3 scans
+        1 shipped
+        1 already on shipment T1: 1000
+        1 already on shipment T2: 1003
+      nothing was recorded
+
+      """
+    expect cartons("shipments sol")
+      == CommandResult { stdout: "T1: 3 cartons, open\nT2: 3 cartons, open\n" }
+  })
+}
