@@ -68,6 +68,13 @@ pub fn divide(range: Range) -> List<Piece> {
   pieces
 }
 
+pub fn category_at(range: Range, number: Serial) -> Category {
+  require range.numbers.has(number)
+  claim result == category_of(range, number)
+
+  stretch_from(range, number).0
+}
+
 // Returns the category of `at`, and a bound up to which the numbers share it.
 fn stretch_from(range: Range, at: Serial) -> (Category, Bound) {
   proved require range.numbers.has(at)

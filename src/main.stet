@@ -40,6 +40,7 @@ type Command =
   | close(customer: Customer, id: TypedId)      // seal a shipment when its truck leaves
   | shipments(customer: Customer)               // list the shipments, oldest first
   | manifest(customer: Customer, id: TypedId)   // print a shipment's numbers
+  | trace(customer: Customer, number: Serial)   // print a number's category and shipment
   | report(customer: Customer?, ReportOptions)  // account for every number
 
 data Terms {
@@ -150,6 +151,7 @@ fn run(data: Path, command: Command) -> u8 {
     :close(name, id) => Store(data, name).change((edit ledger) => ledger.close(to_id(id)))
     :shipments(name) => print(report.list_shipments(Store(data, name).load().shipments))
     :manifest(name, id) => print(report.manifest(Store(data, name).load().shipments, to_id(id)))
+    :trace(name, number) => print(report.trace_number(Store(data, name).load(), number))
     :report(some(name), options) => return print_reports([Store(data, name)], options)
     :report(none, options) => return print_reports(Store.list(data), options)
   }

@@ -1,6 +1,8 @@
 // Lays out a customer's report, and what's on its shipments.
+import error
 import ./accounting { Category, Piece }
 import ./ledger { Ledger }
+import ./numbers { Serial }
 import ./range { Range }
 import ./shipments { Id, Shipments }
 
@@ -41,6 +43,12 @@ pub fn manifest(shipments: Shipments, id: Id) -> Text {
   var text = ""
   for number in shipments.all[shipments.find(id)].cartons { text.add("{number}\n") }
   text
+}
+
+pub fn trace_number(ledger: Ledger, number: Serial) -> Text {
+  range = ledger.range_of(number) else fail error.other("{number} is outside the customer's ranges")
+  place = if ledger.shipments.holder_of(number) is some(holder) { ", on {holder.id}" } else { "" }
+  "{number}: {accounting.category_at(range, number).name}{place}\n"
 }
 
 // `with_noun` would put commas in the count.

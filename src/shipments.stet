@@ -73,6 +73,10 @@ pub fn Shipments.find_open(self, id: Id) -> Size {
   at
 }
 
+pub fn Shipments.holder_of(self, number: Serial) -> read Shipment? {
+  @all.first_where(shipment => shipment.cartons.has(number))
+}
+
 // Those of `numbers` that are on a shipment other than `id`.
 pub fn Shipments.elsewhere(self, id: Id, numbers: [Serial]) -> Set<Serial> {
   wanted = Set.of(numbers)

@@ -179,6 +179,33 @@ test "a closed or unknown shipment can't be unloaded" with scenarios {
   })
 }
 
+test "a trace gives a number's category in the report, and its shipment" with scenarios {
+  with_acme(() => {
+    issuer_in_mid_block().signal(:kill)
+    if each(true, false) { _ = cartons("issue acme -n 0") }
+    _ = load("t1", [100, 101, 108])
+    _ = load("t2", [101, 999])
+    _ = cartons("unload acme T1", "100")
+    _ = cartons("close acme T1")
+
+    traces = ["100", "0101", "107", "109", "115", "999"].map(n => cartons("trace acme {n}").stdout)
+    expect traces.join("") == """
+      100: shipped
+      101: shipped, on T1
+      107: issued
+      109: doubtful
+      115: untouched
+      999: shipped, on T2
+
+      """
+    for n in [99, 1000] {
+      expect cartons("trace acme {n}") == refusal("{n} is outside the customer's ranges")
+    }
+
+    expect cartons("trace acme 1O1").exit_code == 2
+  })
+}
+
 test "a check answers as recording would, and changes nothing" with scenarios {
   with_acme(() => {
     _ = cartons("issue acme -n 3")
