@@ -1,0 +1,254 @@
+// Compares the shipment commands with a plain model, and tries them with crashes and other docks.
+import tasks
+import server/scenarios { CommandResult, check_all_or_nothing, check_concurrent }
+import ./scenes {
+  ask, cartons, issuer_in_mid_block, listing, load, manifest, numbers_in, refusal, with_acme,
+}
+
+type Truck = z | a | m
+type Number = Int where 99 <= it <= 105  // 99 isn't acme's, and 104 and 105 were never issued.
+type Numbers = List<Number> where it.size <= 5
+
+type Step =
+  | scan(Truck?, Numbers)
+  | try_scan(Truck?, Numbers)
+  | unload(Truck, Numbers)
+  | unload_aboard(Truck, Numbers)  // It leaves out the numbers that would have it refused.
+  | close(Truck)
+
+type Steps = List<Step> where it.size <= 12
+
+data Model {
+  trucks: List<Truck> = [],
+  closed: Set<Truck> = Set(),
+  scanned: Set<Int> = Set(),
+  holders: Map<Int, Truck> = Map(),
+}
+
+fn Truck.id(self) -> Text { @name.upper_ascii() }
+fn lines(numbers: [Int]) -> Text { numbers.map(n => "{n}\n").join("") }
+
+fn Model.aboard(self, truck: Truck) -> List<Int> {
+  @holders.keys().filter(n => @holders.get(n) == truck).sorted()
+}
+
+fn spans(numbers: [Int]) -> Text {
+  var text = ""
+  for n in Set.of(numbers).keys().sorted() {
+    if not numbers.has(n - 1) {
+      text.add(if text.is_empty() { "{n}" } else { ", {n}" })
+    } else if not numbers.has(n + 1) {
+      text.add("-{n}")
+    }
+  }
+
+  text
+}
+
+fn Model.heading(self, truck: Truck?, n: Int, earlier: [Int]) -> Text {
+  if n < 100 { return "outside the customer's ranges" }
+  if earlier.has(n) { return "repeated in this batch" }
+  if truck is not none and @holders.get(n) is some(other) and other != truck {
+    return "already on shipment {other.id()}"
+  }
+
+  if @scanned.has(n) { return "scanned before" }
+  if n > 103 { "never issued, and now withheld" } else { "shipped" }
+}
+
+fn Model.scan(edit self, truck: Truck?, numbers: [Int]) -> CommandResult {
+  if truck is some(to) {
+    if @closed.has(to) { return refusal("shipment {to.id()} is closed") }
+    @trucks.push_unique(to)
+  }
+
+  var found = Map<Text, List<Int>>()
+  for at, n in numbers {
+    found.get_or_insert(@heading(truck, n, numbers[..at]), []).push(n)
+  }
+
+  var order: List<Text> = ["shipped"]
+  for other in @trucks { order.push("already on shipment {other.id()}") }
+  order.append([
+    "scanned before",
+    "repeated in this batch",
+    "never issued, and now withheld",
+    "outside the customer's ranges",
+  ])
+
+  var stdout = if numbers.size == 1 { "1 scan\n" } else { "{numbers.size} scans\n" }
+  for heading in order {
+    scans = found.get(heading) else continue
+    details = if heading == "shipped" { "" } else { ": {spans(scans)}" }
+    stdout.add("  {scans.size} {heading}{details}\n")
+  }
+
+  for n in numbers.filter(each_number => each_number >= 100) {
+    @scanned.add(n)
+    if truck is some(to) and not @holders.has(n) { @holders[n] = to }
+  }
+
+  is_fine = found.keys().all(heading => heading is "shipped" | "scanned before")
+  CommandResult { exit_code: if is_fine { 0 } else { 3 }, stdout }
+}
+
+fn Model.unload(edit self, truck: Truck, numbers: [Int]) -> CommandResult {
+  if not @trucks.has(truck) { return refusal("there's no shipment named {truck.id()}") }
+  if @closed.has(truck) { return refusal("shipment {truck.id()} is closed") }
+  for at, n in numbers {
+    if @holders.get(n) != truck {
+      return refusal("line {at + 1} isn't a number on shipment {truck.id()}: {n}")
+    }
+  }
+
+  @holders.retain((n, _) => not numbers.has(n))
+  CommandResult { stdout: "{Set.of(numbers).size} unloaded\n" }
+}
+
+fn Model.close(edit self, truck: Truck) -> CommandResult {
+  if not @trucks.has(truck) { return refusal("there's no shipment named {truck.id()}") }
+  @closed.add(truck)
+  CommandResult {}
+}
+
+fn scan_command(truck: Truck?) -> Text {
+  if truck is some(to) { "scan acme --shipment {to.name}" } else { "scan acme" }
+}
+
+fn take_step(edit model: Model, step: Step) {
+  match step {
+    :scan(truck, numbers) =>
+      expect cartons(scan_command(truck), lines(numbers)) == model.scan(truck, numbers)
+    :try_scan(truck, numbers) => {
+      var trial = copy model
+      var expected = trial.scan(truck, numbers)
+      if expected.exit_code != 1 { expected.stdout.add("nothing was recorded\n") }
+      expect cartons("{scan_command(truck)} --check", lines(numbers)) == expected
+    }
+    :unload(truck, numbers) =>
+      expect cartons("unload acme {truck.name}", lines(numbers)) == model.unload(truck, numbers)
+    :unload_aboard(truck, numbers) => {
+      aboard = numbers.filter(n => model.holders.get(n) == truck)
+      expect cartons("unload acme {truck.name}", lines(aboard)) == model.unload(truck, aboard)
+    }
+    :close(truck) => expect cartons("close acme {truck.name}") == model.close(truck)
+  }
+}
+
+fn compare_lookups(model: Model) {
+  var listed = ""
+  for truck in model.trucks {
+    aboard = model.aboard(truck)
+    expect manifest(truck.name) == aboard
+    noun = if aboard.size == 1 { "carton" } else { "cartons" }
+    state = if model.closed.has(truck) { "closed" } else { "open" }
+    listed.add("{truck.id()}: {aboard.size} {noun}, {state}\n")
+  }
+
+  expect cartons("shipments acme").stdout == listed
+  for n in 100..=105 {
+    unscanned = if n > 103 { "untouched" } else { "issued" }
+    category = if model.scanned.has(n) { "shipped" } else { unscanned }
+    place = if model.holders.get(n) is some(truck) { ", on {truck.id()}" } else { "" }
+    expect cartons("trace acme {n}").stdout == "{n}: {category}{place}\n"
+  }
+}
+
+test "the commands match a model of every truck" (steps: Steps) with scenarios {
+  with_acme(() => {
+    _ = cartons("issue acme -n 4")
+    var model = Model {}
+    for step in steps {
+      take_step(edit model, step)
+      compare_lookups(model)
+    }
+  })
+}
+
+// T1 has 100 and 101, and T2 is empty. 102 and 103 have been issued.
+fn with_two_trucks(scene: fn()) {
+  with_acme(() => {
+    _ = cartons("issue acme -n 4")
+    expect load("T1", [100, 101]).exit_code == 0 and load("T2", []).exit_code == 0
+    scene()
+  })
+}
+
+const lookups: List<Text> = [
+  "-d plant report --numbers",
+  "-d plant shipments acme",
+  "-d plant manifest acme T1",
+  "-d plant manifest acme T2",
+]
+
+table Action  | arguments: Str                             | input: Str {
+  load_first  | "-d plant scan acme --shipment T1"         | "102\n103\n"
+  load_second | "-d plant scan acme --shipment T2"         | "101\n102\n"
+  load_new    | "-d plant scan acme --shipment T3"         | "100\n103\n"
+  try_second  | "-d plant scan acme --shipment T2 --check" | "101\n102\n"
+  unload      | "-d plant unload acme T1"                  | "100\n101\n"
+  close       | "-d plant close acme T1"                   | ""
+}
+
+test "whatever fails, a loading, an unloading or a closing is saved whole or not at all"
+    with scenarios {
+  set_time_limit(120s)
+  action = each(Action.load_first, Action.load_new, Action.unload, Action.close)
+  with_two_trucks(() => check_all_or_nothing(action.arguments, action.input, reads: lookups))
+}
+
+test "two docks at once act as if one went after the other" with scenarios {
+  set_time_limit(120s)
+  first = each(Action.all)
+  second = each(Action.all)
+  with_two_trucks(
+    () => check_concurrent(
+      first.arguments,
+      second.arguments,
+      reads: lookups,
+      first_input: first.input,
+      second_input: second.input,
+    )
+  )
+}
+
+test "of three docks with the same carton, just one loads it while the line works" with scenarios {
+  with_acme(() => {
+    _ = cartons("issue acme -n 4")
+    runs = simulate(only: [], () => tasks.map_index(4, i => if i < 3 {
+      load("T{i}", [100 + i, 103])
+    } else {
+      cartons("issue acme -n 3")
+    }))
+
+    winner = runs[..3].find_where(run => run.exit_code == 0) else panic("no dock got the carton")
+    for i in 0..3 {
+      if i == winner {
+        expect manifest("T{i}") == [100 + i, 103]
+      } else {
+        expect manifest("T{i}") == [100 + i] and runs[i].exit_code == 3
+        expect runs[i].stdout == "2 scans\n  1 shipped\n  1 already on shipment T{winner}: 103\n"
+      }
+    }
+
+    expect runs[3] == CommandResult { stdout: "104\n105\n106\n" }
+    expect listing() == "shipped 100-103, issued 104-106, untouched 107-999"
+  })
+}
+
+test "a running issuer carries on through changes to shipments, and undoes none" with scenarios {
+  with_acme(() => {
+    issuer = issuer_in_mid_block()
+    for command in ["scan acme --shipment T1", "unload acme T1", "scan acme --shipment T2"] {
+      expect cartons(command, "100\n108").exit_code == 0
+      ask(issuer, 5)
+    }
+
+    expect cartons("close acme T2") == CommandResult {}
+    ask(issuer, 9)
+    issuer.close_input()
+    expect issuer.wait_for_exit(5s) == 0
+    expect numbers_in(issuer.stdout()) == List.filled_by(33, i => 100 + i)
+    expect cartons("shipments acme").stdout == "T1: 0 cartons, open\nT2: 2 cartons, closed\n"
+  })
+}
