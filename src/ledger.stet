@@ -371,7 +371,8 @@ pub fn Ledger.record_scans(edit self, scans: [Serial]) {
 
 // Puts on a shipment those of `numbers` that have been scanned, and that no other shipment has.
 pub fn Ledger.load(edit self, id: Id, numbers: [Serial]) {
-  scanned = numbers.filter(number => @range_of(number) is some(range) and range.scanned.has(number))
+  var scanned = numbers.sorted()  // A large batch is looked up much faster in order.
+  scanned.retain(number => @range_of(number) is some(range) and range.scanned.has(number))
   @shipments.load(id, scanned)
 }
 

@@ -30,3 +30,16 @@ diff - out <<END
   500000 scanned before
   500000 repeated in this batch
 END
+
+# All of those cartons go on one truck. They can't join a second until they're unloaded.
+cartons scan acme scans --shipment T1 > /dev/null
+status=0
+cartons scan acme scans --shipment T2 > summary || status=$?
+test "$status" = 3
+test "$(cut -d: -f1 summary | tail -n 1)" = "  500000 already on shipment T1"
+
+test "$(cartons unload acme T1 scans)" = "500000 unloaded"
+cartons scan acme scans --shipment T2 > /dev/null
+cartons manifest acme T2 > out
+seq 1 2 1000000 | cmp - out
+test -z "$(cartons manifest acme T1)"
