@@ -39,6 +39,24 @@ fn parse_serial(digits: [u8]) -> Serial? { Serial.of(try digits.parse_digits(10)
 
 // Records the scans, and loads them if they're for a shipment. Returns the ledger as it was.
 pub fn Batch.record(self, edit ledger: Ledger, shipment: Id?) -> Ledger {
+  claim if succeeds { result == old ledger }
+  claim if shipment is none { succeeds and ledger.shipments == old ledger.shipments }
+
+  // Each of the customer's numbers is scanned, and joins unless another shipment has it.
+  claim if succeeds {
+    every n in @numbers { ledger.is_scanned(n) == (old ledger).is_supplied(n) }
+  }
+
+  claim if succeeds and shipment is some(id) {
+    every n: Serial {
+      ledger.shipments.is_on(id, n)
+        == ((old ledger).shipments.is_on(id, n)
+          or (@numbers.has(n)
+            and (old ledger).is_supplied(n)
+            and not (old ledger).shipments.is_elsewhere(id, n)))
+    }
+  }
+
   was = copy ledger
   ledger.record_scans(@numbers)
   if shipment is some(id) { ledger.load(id, @numbers) }
@@ -60,6 +78,16 @@ fn Batch.check_aboard(self, shipment: Shipment) {
 
 // Takes all of the batch off a shipment, or none of it. Returns how many cartons came off.
 pub fn Batch.unload(self, edit ledger: Ledger, id: Id) -> Int {
+  claim if succeeds {
+    every n in @numbers { (old ledger).shipments.is_on(id, n) }
+  }
+
+  claim if succeeds and (old ledger).has_sound_shipments() {
+    every n: Serial {
+      ledger.shipments.is_on(id, n) == ((old ledger).shipments.is_on(id, n) and not @numbers.has(n))
+    }
+  }
+
   @check_aboard(ledger.shipments.all[ledger.shipments.find_open(id)])
   ledger.unload(id, @numbers)
 }
@@ -77,6 +105,7 @@ table Finding | heading: Str                                 | is_listed: Bool |
 
 fn examine(ledger: Ledger, number: Serial, is_repeat: Bool, is_taken: Bool) -> Finding {
   claim (result == :repeated) == (is_repeat and ledger.is_supplied(number))
+  claim (result == :taken) == (is_taken and not is_repeat and ledger.is_supplied(number))
 
   range = ledger.range_of(number) else return :foreign
   if is_repeat { return :repeated }
@@ -92,11 +121,19 @@ pub spec fn has_repeat(scans: [Serial], ledger: Ledger) -> Bool {
   any n in scans { ledger.is_supplied(n) and scans.count_of(n) > 1 }
 }
 
+// Whether one of the customer's numbers among the scans is on a shipment other than theirs.
+pub spec fn has_taken(scans: [Serial], ledger: Ledger, shipment: Id?) -> Bool {
+  shipment is some(id) and any n in scans {
+    ledger.is_supplied(n) and ledger.shipments.is_elsewhere(id, n)
+  }
+}
+
 pub data Summary { text: Text, needs_attention: Bool }
 
 // Compares a batch with the ledger as it was before the batch was recorded.
 pub fn Batch.summarize(self, ledger: Ledger, shipment: Id?) -> Summary {
   claim if has_repeat(@numbers, ledger) { result.needs_attention }
+  claim if has_taken(@numbers, ledger, shipment) { result.needs_attention }
 
   sorted = @numbers.sorted()
   taken = if shipment is some(id) { ledger.shipments.elsewhere(id, sorted) } else { Set<Serial>() }
@@ -104,6 +141,10 @@ pub fn Batch.summarize(self, ledger: Ledger, shipment: Id?) -> Summary {
   for at, number in sorted {
     invariant every i in 1..at {
       if sorted[i - 1] == sorted[i] and ledger.is_supplied(sorted[i]) { found.has(:repeated) }
+    }
+
+    invariant every n in sorted[..at] {
+      if taken.has(n) and ledger.is_supplied(n) { found.has(:taken) or found.has(:repeated) }
     }
 
     is_repeat = at > 0 and sorted[at - 1] == number

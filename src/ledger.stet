@@ -59,6 +59,13 @@ pub type Ledger {
     }
   }
 
+  // Only the dock's commands for shipments change them, and never against the rules.
+  claim every method except [load, unload, close] { @shipments == old @shipments }
+  claim every method { @shipments.keeps_closed(old @shipments) }
+  claim every method {
+    if (old self).has_sound_shipments() { @has_sound_shipments() }
+  }
+
   // No change makes it look like an old copy to a running issuer.
   claim every method { @continues(old self) }
 
@@ -132,6 +139,13 @@ pub spec fn Ledger.follows(self, earlier: Ledger) -> Bool {
   }
 }
 
+// Whether no number is on two shipments, and each one that's on a shipment has been scanned.
+pub spec fn Ledger.has_sound_shipments(self) -> Bool {
+  @shipments.are_apart() and every n: Serial {
+    if @shipments.has(n) { @is_scanned(n) }
+  }
+}
+
 spec fn has_same_doubts(was: Ledger, now: Ledger) -> Bool {
   every low: Serial {
     every high: Serial { now.are_abandoned(low, high) == was.are_abandoned(low, high) }
@@ -140,6 +154,7 @@ spec fn has_same_doubts(was: Ledger, now: Ledger) -> Bool {
 
 pub fn Ledger.new(allowance: Allowance) -> Ledger {
   claim result.allowance == allowance and result.ranges.is_empty()
+  claim result.has_sound_shipments()
 
   Ledger { allowance, ranges: [] }
 }
@@ -215,6 +230,13 @@ pub fn Ledger.settle(edit self, block: Block) {
   claim if succeeds {
     every n: Serial {
       @is_spent(n) == ((old self).is_spent(n) or block.reserved.first <= n < block.next)
+    }
+  }
+
+  // Of the block itself, just what the issuer passed is spent, and the rest can go out again.
+  claim if succeeds {
+    every n in block.reserved.first..block.reserved.end {
+      @is_spent(n) == (n < block.next) and not @is_reserved(n)
     }
   }
 
@@ -371,6 +393,15 @@ pub fn Ledger.record_scans(edit self, scans: [Serial]) {
 
 // Puts on a shipment those of `numbers` that have been scanned, and that no other shipment has.
 pub fn Ledger.load(edit self, id: Id, numbers: [Serial]) {
+  claim if fails { self == old self }
+  claim if succeeds {
+    every n: Serial {
+      @shipments.is_on(id, n)
+        == ((old @shipments).is_on(id, n)
+          or (numbers.has(n) and @is_scanned(n) and not (old @shipments).is_elsewhere(id, n)))
+    }
+  }
+
   var scanned = numbers.sorted()  // A large batch is looked up much faster in order.
   scanned.retain(number => @range_of(number) is some(range) and range.scanned.has(number))
   @shipments.load(id, scanned)

@@ -103,6 +103,16 @@ fn record_scans(store: Store, file: Path?, options: ScanOptions) -> u8 {
       and not dock.has_repeat(scans.numbers, ledger)
   }
 
+  // Nor does one for a shipment, if it has a number that's on another.
+  claim if succeeds and result == 0 and options.shipment is some(typed) {
+    last Store.decode returned ledger
+      and last Batch.summarize(scans, _, _) returned _
+      and not dock.has_taken(scans.numbers, ledger, to_id(typed))
+  }
+
+  // A check changes nothing, and a batch's scans and its loading share one save.
+  claim Store.change.calls.size <= if options.check { 0 } else { 1 }
+
   shipment = options.shipment.map(typed => to_id(typed))
   batch = read_batch(file)
   before = if options.check {
@@ -119,6 +129,8 @@ fn record_scans(store: Store, file: Path?, options: ScanOptions) -> u8 {
 }
 
 fn unload(store: Store, id: Id, file: Path?) {
+  claim Store.change.calls.size <= 1
+
   batch = read_batch(file)
   count = store.change((edit ledger) => batch.unload(edit ledger, id))
   print("{count} unloaded\n")

@@ -32,6 +32,8 @@ pub Shipment is Bytes
 fn Shipment.new(id: Id) -> Shipment { Shipment { id, is_closed: false, cartons: [] } }
 
 fn Shipment.add(edit self, numbers: [Serial]) {
+  claim every n: Serial { @cartons.has(n) == ((old @cartons).has(n) or numbers.has(n)) }
+
   @cartons.extend(numbers)
   @cartons.sort()
   @cartons.dedup()
@@ -39,6 +41,10 @@ fn Shipment.add(edit self, numbers: [Serial]) {
 
 // Returns how many of them were aboard.
 fn Shipment.remove(edit self, numbers: [Serial]) -> Int {
+  claim every n: Serial {
+    @cartons.has(n) == ((old @cartons).has(n) and not numbers.has(n))
+  }
+
   leaving = Set.of(numbers)
   before = @cartons.size
   @cartons.retain(number => not leaving.has(number))
@@ -47,6 +53,12 @@ fn Shipment.remove(edit self, numbers: [Serial]) -> Int {
 
 // The oldest comes first.
 pub type Shipments { pub readonly all: List<Shipment> }
+  claim every method { @keeps_closed(old self) }
+
+  // As a claim of the type itself, this would be tested each time that the issuer reads the ledger.
+  claim every method {
+    if (old self).are_apart() { @are_apart() }
+  }
 
 pub Shipments is Bytes
 
@@ -59,6 +71,49 @@ pub Refusal is Shown {
     match self {
       :unknown(id) => "there's no shipment named {id}"
       :closed(id) => "shipment {id} is closed"
+    }
+  }
+}
+
+pub spec fn Shipments.is_on(self, id: Id, n: Serial) -> Bool {
+  any shipment in @all { shipment.id == id and shipment.cartons.has(n) }
+}
+
+pub spec fn Shipments.is_elsewhere(self, id: Id, n: Serial) -> Bool {
+  any shipment in @all { shipment.id != id and shipment.cartons.has(n) }
+}
+
+pub spec fn Shipments.has(self, n: Serial) -> Bool {
+  any shipment in @all { shipment.cartons.has(n) }
+}
+
+pub spec fn Shipments.is_closed(self, id: Id) -> Bool {
+  any shipment in @all { shipment.id == id and shipment.is_closed }
+}
+
+// Whether no two shipments share an ID or a number.
+pub spec fn Shipments.are_apart(self) -> Bool {
+  every i, one in @all {
+    every j, other in @all {
+      i == j or (one.id != other.id and every n in one.cartons { not other.cartons.has(n) })
+    }
+  }
+}
+
+// Whether each shipment that was closed is still there, just as it was.
+pub spec fn Shipments.keeps_closed(self, earlier: Shipments) -> Bool {
+  every i, was in earlier.all {
+    if was.is_closed { i < @all.size and @all[i] == was }
+  }
+}
+
+// Whether only the shipment `id` is new or has changed.
+spec fn Shipments.keeps_others(self, earlier: Shipments, id: Id) -> Bool {
+  earlier.all.size <= @all.size and every i, now in @all {
+    if i < earlier.all.size and earlier.all[i].id != id {
+      now == earlier.all[i]
+    } else {
+      now.id == id
     }
   }
 }
@@ -79,6 +134,8 @@ pub fn Shipments.holder_of(self, number: Serial) -> read Shipment? {
 
 // Those of `numbers` that are on a shipment other than `id`.
 pub fn Shipments.elsewhere(self, id: Id, numbers: [Serial]) -> Set<Serial> {
+  claim every n: Serial { result.has(n) == (numbers.has(n) and @is_elsewhere(id, n)) }
+
   wanted = Set.of(numbers)
   var found = Set<Serial>()
   for shipment in @all {
@@ -92,6 +149,17 @@ pub fn Shipments.elsewhere(self, id: Id, numbers: [Serial]) -> Set<Serial> {
 
 // Creates the shipment if it's new. A number that's on another one stays there.
 pub fn Shipments.load(edit self, id: Id, numbers: [Serial]) {
+  claim if (old self).are_apart() { fails == (old self).is_closed(id) }
+  claim if fails { self == old self }
+  claim if succeeds {
+    every n: Serial {
+      @is_on(id, n)
+        == ((old self).is_on(id, n) or (numbers.has(n) and not (old self).is_elsewhere(id, n)))
+    }
+  }
+
+  claim @keeps_others(old self, id)
+
   if not @all.any(shipment => shipment.id == id) { @all.push(Shipment(id)) }
   at = @find_open(id)
   taken = @elsewhere(id, numbers)
@@ -99,7 +167,22 @@ pub fn Shipments.load(edit self, id: Id, numbers: [Serial]) {
 }
 
 pub fn Shipments.unload(edit self, id: Id, numbers: [Serial]) -> Int {
+  claim if succeeds and (old self).are_apart() {
+    every n: Serial {
+      @is_on(id, n) == ((old self).is_on(id, n) and not numbers.has(n))
+    }
+  }
+
+  claim @keeps_others(old self, id)
+
   @all[@find_open(id)].remove(numbers)
 }
 
-pub fn Shipments.close(edit self, id: Id) { @all[@find(id)].is_closed = true }
+pub fn Shipments.close(edit self, id: Id) {
+  claim succeeds == any shipment in old @all { shipment.id == id }
+  claim if succeeds { @is_closed(id) }
+  claim every n: Serial { @is_on(id, n) == (old self).is_on(id, n) }
+  claim @keeps_others(old self, id)
+
+  @all[@find(id)].is_closed = true
+}

@@ -79,6 +79,13 @@ pub fn Store.change<R: Copy + Equal, E>(self, apply: readonly fn(edit Ledger) ->
   // No command's save frees a spent number or forgets a scan, even by replacing the whole ledger.
   claim before encode(now) { last Store.decode returned was and now.follows(was) }
 
+  // Nor does one change a closed shipment, or put a number on two, or on one without its scan.
+  claim before encode(now) {
+    last Store.decode returned was
+      and now.shipments.keeps_closed(was.shipments)
+      and (now.has_sound_shipments() or not was.has_sound_shipments())
+  }
+
   // The answer and the saved ledger come from the same try, since `io.update` may make several.
   claim if succeeds {
     last io.update returned _
