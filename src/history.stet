@@ -9,6 +9,7 @@ import ./block { Block }
 import ./ledger { Allowance, Count, Ledger }
 import ./numbers { Serial, Span }
 import ./range { Range }
+import ./shipments { Id }
 import ./sizing { Pace }
 
 // The numbers that one crash or failed write put at risk, and the allowance at that time.
@@ -92,6 +93,10 @@ pub type History {
     if @ledger.is_scanned(n) and share_block(@ledger, n, n) { @sent.has(n) }
   }
 
+  // No number is on two shipments or on one without its scan, and a closed shipment never changes.
+  claim @ledger.has_sound_shipments()
+  claim every method { @ledger.shipments.keeps_closed(old @ledger.shipments) }
+
 spec fn is_ahead(block: Block?, n: Int) -> Bool {
   block is some(held) and held.next <= n < held.reserved.end
 }
@@ -123,6 +128,12 @@ pub fn History.scan(edit self, numbers: [Serial]) {
   @shipped.append(numbers.filter(n => @ledger.ranges.any(range => range.numbers.has(n))))
   @ledger.record_scans(numbers)
 }
+
+// A batch for a shipment is this and a `scan` just before it, in one save.
+pub fn History.load(edit self, id: Id, numbers: [Serial]) { @ledger.load(id, numbers) }
+
+pub fn History.unload(edit self, id: Id, numbers: [Serial]) { _ = @ledger.unload(id, numbers) }
+pub fn History.close(edit self, id: Id) { @ledger.close(id) }
 
 // A kill, a power cut or a failure ends the issuer, and its block is forgotten.
 pub fn History.crash(edit self) {
@@ -197,6 +208,7 @@ pub proof fn report_is_true(history: History, range: Range, piece: Piece, n: Ser
   require history.ledger.ranges.has(range)
   require accounting.divide(range).has(piece), piece.numbers.has(n)
   claim (piece.category == :shipped) == history.shipped.has(n)
+  claim if history.ledger.shipments.has(n) { piece.category == :shipped }
   claim if piece.category == :issued { history.printed.has(n) or history.has_stray_scan }
   claim if piece.category == :doubtful { is_held(history.block, n) or is_lost(history.losses, n) }
   claim if piece.category == :untouched { not history.sent.has(n) }
@@ -205,6 +217,13 @@ pub proof fn report_is_true(history: History, range: Range, piece: Piece, n: Ser
   prove history.ledger.is_scanned(n) == range.scanned.holds(n)
 
   if piece.category == :issued { issued_is_vouched_for(history.ledger, range, n) }
+}
+
+// Two trucks never have the same carton, and each that's on a truck has a place in the report.
+pub proof fn trucks_share_no_carton(history: History, one: Id, other: Id, n: Serial) {
+  require history.ledger.shipments.is_on(one, n)
+  claim one == other or not history.ledger.shipments.is_on(other, n)
+  claim history.ledger.is_supplied(n)
 }
 
 // A number counts as issued if it was never in doubt, or there's a scan above it in its block.

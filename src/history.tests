@@ -4,8 +4,12 @@ import server/scenarios {
   CommandResult, HostProcess, becomes_true, power_loss, set_disk_fault, start_command, wait,
 }
 import ./scenes { cartons, numbers_in, saved_ledger, with_acme }
+import ./shipments { Shipment }
 
 type Few = Int where 1 <= it <= 9
+type Truck = a | b
+
+fn Truck.id(self) -> Id { Id(@name.upper_ascii()) }
 
 type Event =
   | pack(Few)
@@ -16,6 +20,9 @@ type Event =
   | power_cut
   | fail_write
   | scan(Few)
+  | load(Truck, Few)
+  | unload(Truck)
+  | close(Truck)
   | allow(Few)
 
 type Events = List<Event> where it.size <= 12
@@ -86,6 +93,10 @@ fn Twin.count_out(edit self, count: Few) {
   @history.crash()  // It holds nothing by now.
 }
 
+fn Twin.shipment(self, truck: Truck) -> Shipment? {
+  @history.ledger.shipments.all.first_where(shipment => shipment.id == truck.id())
+}
+
 fn Twin.apply(edit self, event: Event) {
   match event {
     :pack(count) => for _ in 0..count { @pack() }
@@ -116,6 +127,24 @@ fn Twin.apply(edit self, event: Event) {
       expect cartons("scan sol", "{number}").exit_code != 1
       @history.scan([number])
     }
+    :load(truck, offset) => {
+      number = (@history.sent.last() else 30) + offset - 4
+      exit_code = cartons("scan sol --shipment {truck.name}", "{number}").exit_code
+      is_closed = @shipment(truck)?.is_closed else false
+      expect (exit_code == 1) == is_closed
+      if not is_closed {
+        @history.scan([number])
+        @history.load(truck.id(), [number])
+      }
+    }
+    :unload(truck) => if @shipment(truck)?.cartons.first() is some(number) {
+      _ = cartons("unload sol {truck.name}", "{number}")
+      @history.unload(truck.id(), [number]) catch _ {}
+    }
+    :close(truck) => {
+      _ = cartons("close sol {truck.name}")
+      @history.close(truck.id()) catch _ {}
+    }
     :allow(allowance) => {
       exit_code = cartons("customer sol --allowance {allowance}").exit_code
       @history.set_allowance(allowance) catch _ {}
@@ -140,4 +169,21 @@ test "the program does what a history does" (events: Events) with scenarios { co
 test "the program and a history agree wherever an issuer is interrupted" with scenarios {
   ending = each(Event.idle, Event.stop, Event.kill, Event.power_cut, Event.fail_write)
   compare([:pack(each(2, 3, 9)), :pack(each(1, 9)), :scan(6), ending, :allow(3), :pack(9)])
+}
+
+test "the program and a history agree on trucks that are loaded around a crash" with scenarios {
+  ending = each(Event.kill, Event.power_cut)
+  compare([
+    :pack(9),
+    :load(:a, 3),
+    :load(:a, 6),
+    :load(:b, 3),
+    ending,
+    :unload(:a),
+    :load(:b, 3),
+    :close(:b),
+    :load(:b, 2),
+    :unload(:b),
+    :pack(9),
+  ])
 }
