@@ -34,8 +34,45 @@ requests ahead of its need, numbers that were written and never used are outside
 promise.** What's reserved and unwritten always stays within the allowance.
 
 The exit code is 1 for a refusal or a failure, 2 for a wrong command line, and 3 if scans were
-recorded but some were unreadable, repeated in their batch, never issued, or outside the customer's
-ranges. A repeat may be two cartons with one label.
+recorded but some were unreadable, repeated in their batch, already on another shipment, never
+issued, or outside the customer's ranges. A repeat may be two cartons with one label.
+
+## Shipments
+
+Give each truck an ID, and scan its cartons with `--shipment`. The first batch creates the shipment,
+and later ones add to it. A number that's on another shipment stays there, and the rest are loaded.
+
+    $ printf '1000\n1001\n' | cartons -d plant scan acme --shipment t1
+    2 scans
+      2 scanned before: 1000-1001
+    $ printf '1001\n1002\n' | cartons -d plant scan acme --shipment t2
+    2 scans
+      1 shipped
+      1 already on shipment T1: 1001
+    $ cartons -d plant close acme t1
+    $ cartons -d plant shipments acme
+    T1: 2 cartons, closed
+    T2: 1 carton, open
+
+**Scans without `--shipment` aren't guarded against duplicates between trucks.** They put a number on
+no shipment, and one that's on a shipment already is only "scanned before".
+
+| Command | What it does |
+|-|-|
+| `scan NAME [FILE] --check` | says what recording would, with or without `--shipment`, and changes nothing |
+| `unload NAME ID [FILE]` | takes all of these cartons off, or none. They stay shipped, and may join any open shipment |
+| `close NAME ID` | seals a shipment for good, when its truck leaves |
+| `shipments NAME` | lists the shipments, oldest first |
+| `manifest NAME ID` | prints a shipment's numbers, lowest first |
+| `trace NAME NUMBER` | prints a number's category and shipment, as in `1002: shipped, on T2` |
+
+An ID has 1 to 40 ASCII letters, digits and hyphens, and doesn't begin with a hyphen. Case doesn't
+matter.
+
+With 1,000 shipments of 1,000 scattered cartons, a truck's batch or a lookup takes about a fifth of a
+second, and a line with an allowance of 50 gets over 200 numbers a second. The line and the docks take
+turns to save, so docks that record batches with no pause between them slow it down. Three of those
+left it 70 a second. slow/thousand_trucks.py times this size, with docks that pause.
 
 ## How it works
 
@@ -62,12 +99,15 @@ Each customer has one file, such as plant/acme/ledger, which is refused if it's 
 is the plant's job. **Don't issue from an old copy of it, and don't delete it.** A backup or a copy on
 a second machine doesn't know what has gone out since, and nor does the new ledger of a customer
 that's registered again, so either would repeat numbers. If you have to use one, first use up every
-number that may have gone out, by `issue -n K --bulk`, and throw those away.
+number that may have gone out, by `issue -n K --bulk`, and throw those away. Such a ledger
+has lost the later shipments too. A release from before shipments calls a ledger damaged once this one
+has saved it, so stop any running issuer before you upgrade.
 
 ## What's proved
 
 **Of every history.** src/history.stet runs the real ledger and block code through any series of
-reservations, clean stops, crashes, failed writes, scans, new ranges and changes of allowance.
+reservations, clean stops, crashes, failed writes, scans, loadings, unloadings, closings, new ranges
+and changes of allowance.
 
 - No number goes out twice. Each is the customer's, and was reserved before it went out.
 - No number goes out after it's been recorded as scanned.
@@ -76,6 +116,8 @@ reservations, clean stops, crashes, failed writes, scans, new ranges and changes
   a doubtful one is still reserved or was left by a crash or a failed write.
 - An issued one did go out. This alone depends on the dock: it's proved only as long as nobody has
   scanned a number in a reserved or abandoned block that its issuer hadn't handed out.
+- No number is on two shipments, and each that's on one is shipped in the report.
+- A closed shipment never changes.
 
 **Of the program itself.**
 
@@ -100,6 +142,13 @@ reservations, clean stops, crashes, failed writes, scans, new ranges and changes
   the issuer passed without a whole write, and frees just those that it hadn't reached.
 - Recording a batch that has one of the customer's numbers twice never gives the exit code 0. Reading
   its lines as numbers, and the summary's counts, are only tested.
+- Nor does a batch for one shipment that has a number from another.
+- No command's save changes a closed shipment, puts a number on a second shipment, or leaves one on a
+  shipment without its scan.
+- Recording a batch for a shipment marks each of the customer's numbers in it as scanned, and adds
+  just those that no other shipment has. An unloading that's accepted has only numbers that were
+  aboard, and takes off just those. Which batches are refused is only tested.
+- `scan` and `unload` change the ledger at most once, and `scan --check` never does.
 - The pieces that a range is divided into cover it with no gap or overlap, and the four totals add
   up to the range's size.
 
@@ -124,6 +173,9 @@ reservations, clean stops, crashes, failed writes, scans, new ranges and changes
 - That each request gets a number, that a count within the allowance is accepted and written in full,
   that blocks follow the packing speed and what's left, and that a running issuer stops if an old
   ledger has lost its reservation, or after a write that failed.
+- That a batch's scans and its loading, or an unloading, survive a crash whole or not at all, that
+  docks can work at once, that a refusal changes nothing, and that `--check` answers as recording
+  would. src/trucks.tests compares the shipment commands' output with a plain model's.
 - The text of commands, scans and reports, and that `main` passes on the options and the exit code.
 
-A ledger's checksum and its consistency are checked each time it's read.
+A ledger's checksum and the consistency of its ranges are checked each time it's read.
