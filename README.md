@@ -142,7 +142,7 @@ and changes of allowance.
   the issuer passed without a whole write, and frees just those that it hadn't reached.
 - Recording a batch that has one of the customer's numbers twice never gives the exit code 0. Reading
   its lines as numbers, and the summary's counts, are only tested.
-- Nor does a batch for one shipment that has a number from another.
+- Recording a batch for one shipment that has a number from another never gives the exit code 0.
 - No command's save changes a closed shipment, puts a number on a second shipment, or leaves one on a
   shipment without its scan.
 - Recording a batch for a shipment marks each of the customer's numbers in it as scanned, and adds
