@@ -1,15 +1,18 @@
 # Notes
 
 ## Open questions
-None.
+- Should a removed range's shipped numbers leave the report too? The ticket takes a removed range out
+  of the report, but rules 6 and 9 keep a scanned number shipped there. For now the range goes, and
+  those numbers stay, on a line of their own.
 
 ## Rules that must always hold
-1. No number is issued twice, even if the scans suggest that it went unused.
+1. No number is issued twice, even if the scans suggest that it went unused, or its range is removed
+   and added again.
 2. No number is handed out until its reservation is safe on the disk.
 3. One crash wastes no more of a customer's numbers than that customer allows. With `--bulk`, or a
    line that sends requests ahead of its need, this leaves out those written and never used.
 4. The report puts every number of a range in exactly one category, and it's the right one.
-5. Every number that's issued comes from one of that customer's ranges.
+5. Every number that's issued comes from one of the ranges that its customer has at the time.
 6. Once a number is recorded as scanned at the dock, it stays shipped and isn't handed out.
 7. Without `--bulk`, a run with `-n` never costs a customer more numbers than its allowance, even if
    all of its output is lost.
@@ -20,14 +23,23 @@ None.
 11. A closed shipment never changes.
 12. Even in a crash, a batch's scans and its loading are saved together or not at all, and so is an
     unloading.
-13. `scan --check` changes nothing, and nor does a refused `scan`, `unload` or `close`.
+13. `scan --check` changes nothing, and nor does a refused `scan`, `unload`, `close` or `remove`.
+14. A removal leaves the customer's other ranges, their order and their part of the report as they
+    were.
+15. Even in a crash, a range is removed whole or not at all.
 
 ## Other rules
 - Numbers are unique for each customer, so two customers may supply the same ones.
 - A number has up to 18 digits. Leading zeros are accepted and not printed, so padding, prefixes and
   check digits are the label printer's job.
 - A customer's name has only the letters a to z, digits and hyphens.
-- A customer's ranges can't overlap or be removed, and are used in the order they were added.
+- A customer's ranges can't overlap, and are used in the order they were added.
+- A range may be removed however much of it has been used. If a later range has its numbers, each keeps
+  its category, and only the untouched ones go out.
+- Shipped numbers that a removal leaves outside the ranges are counted on the report's last line. They
+  stay on their shipments, and can be unloaded, but `scan` and `trace` treat them as outside.
+- If an issuer's block is in a removed range, it gives back the rest at its next request, even if those
+  numbers have been added again. If no other range has a number then, it has run out.
 - A customer has one issuer at a time. A second waits a second, and is then refused.
 - An issuer that runs out of numbers exits with 1.
 - `issue -n K` is held to the allowance as it is when the run starts. A refusal changes nothing, so
@@ -44,14 +56,14 @@ None.
   one counts as "repeated in this batch", and the batch is still recorded.
 - Every scan outside the customer's ranges is counted as outside, and only there. It's then dropped,
   so if a range with that number is added later, the number goes out unless it's scanned again first.
-- A scan that's recorded while that very number is being written doesn't stop it.
+- A scan or a removal that's recorded while that very number is being written doesn't stop it.
 - A scan can't be undone. One of an untouched number counts as shipped, and that number is skipped.
 - A scan inside a reserved or abandoned block is taken to be of a label that its issuer handed out,
   so even a misread one vouches for the numbers below it in that block. One from before the block was
   reserved vouches for nothing, so no block is reserved around it. Nor does one that the issuer finds
   ahead of it at its next request, since it then takes a new block.
 - A running issuer stops if the ledger has lost its reservation, its place while it was idle, or any
-  range, spent number or scan that the issuer has read there.
+  range, removal, spent number or scan that the issuer has read there.
 - Counts never have commas.
 - A shipment belongs to one customer, so two customers may use the same ID. It can't be renamed,
   removed or opened again.
