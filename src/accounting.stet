@@ -1,5 +1,6 @@
 // Divides a range into shipped, issued, doubtful and untouched numbers.
-import ./numbers { Bound, Serial, Span }
+import ./ledger { Ledger }
+import ./numbers { Bound, Serial, Span, SpanSet }
 import ./range { Range }
 
 pub type Category = shipped | issued | doubtful | untouched
@@ -93,6 +94,15 @@ fn stretch_from(range: Range, at: Serial) -> (Category, Bound) {
   block = range.abandoned.span_from(at) else range.reserved()
   if at < block.first { return (:issued, min(block.first, next_scan)) }
   if next_scan < block.end { (:issued, next_scan) } else { (:doubtful, block.end) }
+}
+
+// The scanned numbers that a removal has left in no range. They're still shipped.
+pub fn shipped_outside(ledger: Ledger) -> SpanSet {
+  claim every n: Serial {
+    result.holds(n) == (ledger.is_scanned(n) and not ledger.is_supplied(n))
+  }
+
+  SpanSet.of(ledger.ranges.filter(range => range.is_removed).flat_map(range => range.scanned.spans))
 }
 
 pub fn total(pieces: [Piece], category: Category) -> Int {

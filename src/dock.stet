@@ -44,7 +44,9 @@ pub fn Batch.record(self, edit ledger: Ledger, shipment: Id?) -> Ledger {
 
   // Each of the customer's numbers is scanned, and joins unless another shipment has it.
   claim if succeeds {
-    every n in @numbers { ledger.is_scanned(n) == (old ledger).is_supplied(n) }
+    every n in @numbers {
+      ledger.is_scanned(n) == ((old ledger).is_supplied(n) or (old ledger).is_scanned(n))
+    }
   }
 
   claim if succeeds and shipment is some(id) {

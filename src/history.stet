@@ -125,7 +125,7 @@ pub fn History.scan(edit self, numbers: [Serial]) {
   @has_stray_scan = proof_only(
     @has_stray_scan or any n in numbers { share_block(@ledger, n, n) and not @sent.has(n) }
   )
-  @shipped.append(numbers.filter(n => @ledger.ranges.any(range => range.numbers.has(n))))
+  @shipped.append(numbers.filter(n => @ledger.ranges.any(range => range.supplies(n))))
   @ledger.record_scans(numbers)
 }
 

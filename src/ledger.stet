@@ -13,7 +13,7 @@ pub type Count = Int where it >= 1
 
 pub type Ledger {
   pub readonly allowance: Allowance,
-  pub readonly ranges: List<Range>,
+  pub readonly ranges: List<Range>,  // Removed ones stay in place, so a block's index stays right.
   pub readonly shipments: Shipments = shipments.empty,
 }
   // No number is in two ranges.
@@ -30,7 +30,7 @@ pub type Ledger {
 
   // The allowance and the numbers are just what the customer has given.
   claim every method except [set_allowance] { @allowance == old @allowance }
-  claim every method except [add_range] {
+  claim every method except [add_range, remove_range] {
     every n: Serial { @is_supplied(n) == (old self).is_supplied(n) }
   }
 
@@ -71,12 +71,19 @@ pub type Ledger {
 
 pub Ledger is Bytes { is_saved = true }
 
-pub type Refusal = overlaps(Span) | over_allowance | used_up | reservation_lost | went_back
+pub type Refusal =
+  | overlaps(Span)
+  | no_range(Span)
+  | over_allowance
+  | used_up
+  | reservation_lost
+  | went_back
 
 pub Refusal is Shown {
   fn text(self) -> LogLine {
     match self {
       :overlaps(span) => "those numbers overlap the range {span.label()}"
+      :no_range(span) => "the customer has no range that's exactly {span.label()}"
       :over_allowance => "an issuer that's running or was killed holds more numbers than that"
       :used_up => "no numbers are left, so ask the customer for another range"
       :reservation_lost => "the ledger has lost this issuer's reservation, and may be an old copy"
@@ -94,7 +101,9 @@ pub spec fn Ledger.is_reserved(self, n: Int) -> Bool {
 }
 
 pub spec fn Ledger.is_supplied(self, n: Int) -> Bool {
-  any range in @ranges { range.numbers.first <= n < range.numbers.end }
+  any range in @ranges {
+    not range.is_removed and range.numbers.first <= n < range.numbers.end
+  }
 }
 
 pub spec fn Ledger.is_scanned(self, n: Int) -> Bool {
@@ -181,6 +190,14 @@ pub fn Ledger.add_range(edit self, added: Span) {
   @ranges.push(Range(added))
 }
 
+// What was spent, reserved or scanned in the range still is. Only the issuer knows how much of its
+// block has gone out, so it's left to end that reservation.
+pub fn Ledger.remove_range(edit self, removed: Span) {
+  at = @ranges.find_where(range => not range.is_removed and range.numbers == removed)
+    else fail Refusal.no_range(removed)
+  @ranges[at].remove()
+}
+
 pub fn Ledger.set_allowance(edit self, allowance: Allowance) {
   claim succeeds == ((old @ranges).sum(range => range.next - range.settled) <= allowance)
   claim @allowance == if succeeds { allowance } else { old @allowance }
@@ -191,17 +208,21 @@ pub fn Ledger.set_allowance(edit self, allowance: Allowance) {
 }
 
 pub fn Ledger.range_of(self, number: Serial) -> read Range? {
-  @ranges.first_where(range => range.numbers.has(number))
+  @ranges.first_where(range => range.supplies(number))
 }
 
 pub fn Ledger.reserved_count(self) -> Int { @ranges.sum(range => range.next - range.settled) }
-fn Ledger.untouched_count(self) -> Int { @ranges.sum(range => range.untouched_count()) }
+
+fn Ledger.untouched_count(self) -> Int {
+  @ranges.sum(range => if range.is_removed { 0 } else { range.untouched_count() })
+}
 
 // Reserves up to `wanted` numbers from the oldest range that has any left. Whatever is wanted, the
 // allowance is the limit.
 pub fn Ledger.reserve(edit self, wanted: Int) -> Block? {
   proved require wanted >= 1, @ranges.all(range => range.settled == range.next)
-  claim (result is none) == every range in old @ranges { range.available().is_empty() }
+  claim (result is none)
+    == every range in old @ranges { range.is_removed or range.available().is_empty() }
   claim if result is some(block) { 1 <= block.reserved.size() <= min(wanted, @allowance) }
   claim if result is some(block) {
     every n in block.reserved.first..block.reserved.end {
@@ -219,7 +240,7 @@ pub fn Ledger.reserve(edit self, wanted: Int) -> Block? {
     if @is_spent(n) { (old self).is_spent(n) or @is_scanned(n) }
   }
 
-  at = try @ranges.find_where(range => not range.available().is_empty())
+  at = try @ranges.find_where(range => not range.is_removed and not range.available().is_empty())
   @ranges[at].reserve(min(wanted, @allowance))
   Block(at, @ranges[at].reserved())
 }
@@ -343,7 +364,12 @@ pub fn Ledger.check_block(self, block: Block) {
 pub fn Ledger.continues(self, earlier: Ledger) -> Bool {
   claim if result { @follows(earlier) }
 
-  earlier.ranges.all(was => @ranges.any(range => range.continues(was)))
+  if @ranges.size < earlier.ranges.size { return false }
+  for at, was in earlier.ranges {
+    if not @ranges[at].continues(was) { return false }
+  }
+
+  true
 }
 
 // Gives up what a dead issuer had reserved, since any of it may be on a carton.
@@ -372,8 +398,15 @@ pub fn Ledger.abandon(edit self) {
 // block is of a carton that was labeled elsewhere, and after a kill it would vouch for those below
 // it.
 pub fn Ledger.next_in(self, block: Block) -> Serial? {
-  claim result == if @is_clear(block.next, block.reserved.end) { block.peek() } else { none }
+  require block.range_index < @ranges.size
+  claim result
+    == if @is_clear(block.next, block.reserved.end) and not @ranges[block.range_index].is_removed {
+      block.peek()
+    } else {
+      none
+    }
 
+  if @ranges[block.range_index].is_removed { return none }
   rest = Span { first: block.next, end: block.reserved.end }
   if @ranges.any(range => range.scanned.has_any(rest)) { none } else { block.peek() }
 }
@@ -391,14 +424,17 @@ pub fn Ledger.record_scans(edit self, scans: [Serial]) {
   for edit range in @ranges { range.record_scans(scans) }
 }
 
-// Puts on a shipment those of `numbers` that have been scanned, and that no other shipment has.
+// Puts on a shipment those of `numbers` that are supplied and scanned, and on no other shipment.
 pub fn Ledger.load(edit self, id: Id, numbers: [Serial]) {
   claim if fails { self == old self }
   claim if succeeds {
     every n: Serial {
       @shipments.is_on(id, n)
         == ((old @shipments).is_on(id, n)
-          or (numbers.has(n) and @is_scanned(n) and not (old @shipments).is_elsewhere(id, n)))
+          or (numbers.has(n)
+            and @is_supplied(n)
+            and @is_scanned(n)
+            and not (old @shipments).is_elsewhere(id, n)))
     }
   }
 

@@ -32,6 +32,8 @@ type Command =
   | customer(name: Customer, Terms)  // register a customer, or change its allowance
   // add a range that the customer has supplied
   | add(customer: Customer, first: Serial, last: Serial)
+  // take off a range that was added by mistake
+  | remove(customer: Customer, first: Serial, last: Serial)
   | issue(customer: Customer, IssueOptions)  // print a number for each line of input
   // record dock scans, one number on each line
   | scan(customer: Customer, file: cli.File?, ScanOptions)
@@ -70,12 +72,22 @@ fn set_terms(store: Store, terms: Terms) {
   store.change((edit ledger) => ledger.set_allowance(terms.allowance))
 }
 
-fn add_range(store: Store, first: Serial, last: Serial) {
+fn to_span(first: Serial, last: Serial) -> Span {
   if last < first {
     fail error.other("the range's last number is below its first")
   }
 
-  store.change((edit ledger) => ledger.add_range(Span { first, end: last + 1 }))
+  Span { first, end: last + 1 }
+}
+
+fn add_range(store: Store, first: Serial, last: Serial) {
+  added = to_span(first, last)
+  store.change((edit ledger) => ledger.add_range(added))
+}
+
+fn remove_range(store: Store, first: Serial, last: Serial) {
+  removed = to_span(first, last)
+  store.change((edit ledger) => ledger.remove_range(removed))
 }
 
 // A request to stop lets the issuer give back its block before the signal ends the process.
@@ -157,6 +169,7 @@ fn run(data: Path, command: Command) -> u8 {
   match command {
     :customer(name, terms) => set_terms(Store(data, name), terms)
     :add(name, first, last) => add_range(Store(data, name), first, last)
+    :remove(name, first, last) => remove_range(Store(data, name), first, last)
     :issue(name, options) => issue(Store(data, name), options)
     :scan(name, file, options) => return record_scans(Store(data, name), file?.path(), options)
     :unload(name, id, file) => unload(Store(data, name), to_id(id), file?.path())

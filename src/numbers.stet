@@ -30,6 +30,17 @@ pub SpanSet is Bytes
 
 pub fn SpanSet.new() -> SpanSet { SpanSet { spans: [] } }
 
+// The spans may come in any order, and those that touch or overlap are joined.
+pub fn SpanSet.of(take spans: List<Span>) -> SpanSet {
+  claim every n: Int {
+    result.holds(n) == any span in old spans { span.first <= n < span.end }
+  }
+
+  spans.retain(span => not span.is_empty())
+  spans.sort_by(span => span.first)
+  joined(spans)
+}
+
 pub spec fn SpanSet.holds(self, number: Int) -> Bool {
   any span in @spans { span.first <= number < span.end }
 }
@@ -98,9 +109,7 @@ pub fn SpanSet.push(edit self, added: Span) {
 pub fn SpanSet.add_all(edit self, numbers: [Serial]) {
   claim every n: Serial { @holds(n) == ((old self).holds(n) or numbers.has(n)) }
 
-  var spans = @spans + numbers.map(number => Span { first: number, end: number + 1 })
-  spans.sort_by(span => span.first)
-  self = joined(spans)
+  self = SpanSet.of(@spans + numbers.map(number => Span { first: number, end: number + 1 }))
 }
 
 fn joined(spans: [Span]) -> SpanSet {

@@ -13,6 +13,9 @@ pub type Range {
   pub readonly next: Bound,
   pub readonly abandoned: SpanSet,  // It has a span of its own for each crash.
   pub readonly scanned: SpanSet,
+
+  // A removed range is kept, since what has gone out of it must never go out again.
+  pub readonly is_removed: Bool = false,
 }
   claim @numbers.first < @numbers.end
   claim @numbers.first <= @settled <= @next <= @numbers.end
@@ -21,6 +24,8 @@ pub type Range {
 
   // What's spent stays spent.
   claim every method { @numbers == old @numbers and @settled >= old @settled }
+
+  claim every method except [remove] { @is_removed == old @is_removed }
 
   // No scan is forgotten.
   claim every method {
@@ -45,9 +50,16 @@ pub fn Range.new(span: Span) -> Range {
 
 pub fn Range.reserved(self) -> Span { Span { first: @settled, end: @next } }
 
-// Whether this is the same range, with all that was spent or scanned in `earlier`.
+pub fn Range.supplies(self, number: Int) -> Bool { not @is_removed and @numbers.has(number) }
+
+pub fn Range.remove(edit self) { @is_removed = true }
+
+// Whether this is the same range, with all that was spent, scanned or removed in `earlier`.
 pub fn Range.continues(self, earlier: Range) -> Bool {
-  @numbers == earlier.numbers and @settled >= earlier.settled and @scanned.has_all(earlier.scanned)
+  @numbers == earlier.numbers
+    and @settled >= earlier.settled
+    and @scanned.has_all(earlier.scanned)
+    and (@is_removed or not earlier.is_removed)
 }
 
 // How many fresh numbers the dock hasn't seen.
@@ -96,12 +108,12 @@ pub fn Range.settle(edit self, doubtful: Span) {
   @next = doubtful.end
 }
 
-// Records those of the scans that are in this range.
+// Records those of the scans that this range supplies.
 pub fn Range.record_scans(edit self, scans: [Serial]) {
   claim @settled == old @settled and @next == old @next and @abandoned == old @abandoned
   claim every n: Serial {
-    @scanned.holds(n) == ((old @scanned).holds(n) or (scans.has(n) and @numbers.has(n)))
+    @scanned.holds(n) == ((old @scanned).holds(n) or (scans.has(n) and @supplies(n)))
   }
 
-  @scanned.add_all(scans.filter(number => @numbers.has(number)))
+  @scanned.add_all(scans.filter(number => @supplies(number)))
 }

@@ -2,13 +2,17 @@
 import error
 import ./accounting { Category, Piece }
 import ./ledger { Ledger }
-import ./numbers { Serial }
+import ./numbers { Serial, SpanSet }
 import ./range { Range }
 import ./shipments { Id, Shipments }
 
 pub fn format(customer: Str, ledger: Ledger, lists_numbers: Bool) -> Text {
   var text = "{customer}: allowance {ledger.allowance} per crash\n"
-  for range in ledger.ranges { text.add(format_range(range, lists_numbers)) }
+  for range in ledger.ranges {
+    if not range.is_removed { text.add(format_range(range, lists_numbers)) }
+  }
+
+  text.add(format_outside(accounting.shipped_outside(ledger), lists_numbers))
   text
 }
 
@@ -16,14 +20,26 @@ fn format_range(range: Range, lists_numbers: Bool) -> Text {
   pieces = accounting.divide(range)
   totals = Category.all.map(category => "{accounting.total(pieces, category)} {category.name}")
   var text = "  range {range.numbers.label()}: {totals.join(", ")}\n"
-  if lists_numbers {
-    for piece in pieces {
-      text.add("    {piece.category.name.pad_end(9)} {piece.numbers.label()}\n")
-    }
-  }
-
+  if lists_numbers { text.add(list_pieces(pieces)) }
   if not range.reserved().is_empty() {
     text.add("    ({range.reserved().label()} is held by an issuer that's running or was killed)\n")
+  }
+
+  text
+}
+
+fn format_outside(shipped: SpanSet, lists_numbers: Bool) -> Text {
+  if shipped.spans.is_empty() { return "" }
+  pieces = shipped.spans.map(numbers => Piece { numbers, category: :shipped })
+  var text = "  outside the ranges: {accounting.total(pieces, :shipped)} shipped\n"
+  if lists_numbers { text.add(list_pieces(pieces)) }
+  text
+}
+
+fn list_pieces(pieces: [Piece]) -> Text {
+  var text = ""
+  for piece in pieces {
+    text.add("    {piece.category.name.pad_end(9)} {piece.numbers.label()}\n")
   }
 
   text
