@@ -5,10 +5,10 @@ fn describe(range: Range) -> Text {
 // 1-4 are issued, and two crashes have left 5-9 and 10-14.
 fn crashed_twice() -> Range {
   var range = Range(Span { first: 1, end: 31 })
-  range.reserve(4)
+  range.reserve(4, SpanSet.of(range.touched()))
   range.settle(Span { first: 5, end: 5 })
   for _ in 0..2 {
-    range.reserve(5)
+    range.reserve(5, SpanSet.of(range.touched()))
     range.settle(range.reserved())
   }
 
@@ -34,7 +34,7 @@ test "a scan of an untouched number vouches for nothing else" {
 
 test "an open reservation counts as it does once it's abandoned" (scans: List<u8>) {
   var range = crashed_twice()
-  range.reserve(6)
+  range.reserve(6, SpanSet.of(range.touched()))
   range.record_scans(scans.map(number => Serial(number % 32)))
   before = divide(range)
   range.settle(range.reserved())

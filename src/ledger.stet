@@ -1,7 +1,7 @@
 // All that's saved about one customer, and the ways that it may change.
 import bytes { Bytes }
 import ./block { Block }
-import ./numbers { Serial, Span }
+import ./numbers { Serial, Span, SpanSet }
 import ./range { Range }
 import ./shipments { Id, Shipments }
 import ./sizing { Pace }
@@ -213,16 +213,32 @@ pub fn Ledger.range_of(self, number: Serial) -> read Range? {
 
 pub fn Ledger.reserved_count(self) -> Int { @ranges.sum(range => range.next - range.settled) }
 
+// The numbers that no new block may have, whichever range they were used in.
+fn Ledger.touched(self) -> SpanSet {
+  claim every n: Int {
+    result.holds(n) == (@is_spent(n) or @is_reserved(n) or @is_scanned(n))
+  }
+
+  var spans = List<Span>()
+  for range in @ranges { spans.append(range.touched()) }
+  SpanSet.of(spans)
+}
+
 fn Ledger.untouched_count(self) -> Int {
-  @ranges.sum(range => if range.is_removed { 0 } else { range.untouched_count() })
+  touched = @touched()
+  @ranges.sum(range => {
+    if range.is_removed { 0 } else { range.numbers.size() - touched.count_in(range.numbers) }
+  })
 }
 
 // Reserves up to `wanted` numbers from the oldest range that has any left. Whatever is wanted, the
 // allowance is the limit.
 pub fn Ledger.reserve(edit self, wanted: Int) -> Block? {
   proved require wanted >= 1, @ranges.all(range => range.settled == range.next)
-  claim (result is none)
-    == every range in old @ranges { range.is_removed or range.available().is_empty() }
+  claim (result is none) == every n: Serial {
+    if (old self).is_supplied(n) { (old self).is_spent(n) or (old self).is_scanned(n) }
+  }
+
   claim if result is some(block) { 1 <= block.reserved.size() <= min(wanted, @allowance) }
   claim if result is some(block) {
     every n in block.reserved.first..block.reserved.end {
@@ -240,8 +256,11 @@ pub fn Ledger.reserve(edit self, wanted: Int) -> Block? {
     if @is_spent(n) { (old self).is_spent(n) or @is_scanned(n) }
   }
 
-  at = try @ranges.find_where(range => not range.is_removed and not range.available().is_empty())
-  @ranges[at].reserve(min(wanted, @allowance))
+  touched = @touched()
+  at = try @ranges.find_where(
+    range => not range.is_removed and not range.first_run(touched).is_empty()
+  )
+  @ranges[at].reserve(min(wanted, @allowance), touched)
   Block(at, @ranges[at].reserved())
 }
 

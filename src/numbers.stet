@@ -69,9 +69,11 @@ pub fn SpanSet.has_any(self, bounds: Span) -> Bool {
   @first_gap(bounds) != bounds
 }
 
-// How many of the set's numbers are `first` or higher.
-pub fn SpanSet.count_from(self, first: Bound) -> Int {
-  @spans.sum(span => max(span.end, first) - max(span.first, first))
+// How many of the set's numbers are in `bounds`.
+pub fn SpanSet.count_in(self, bounds: Span) -> Int {
+  from = @spans.partition_point(span => span.end <= bounds.first)
+  to = @spans.partition_point(span => span.first < bounds.end)
+  @spans[from..to].sum(span => min(span.end, bounds.end) - max(span.first, bounds.first))
 }
 
 // The first run of numbers in `bounds` that the set doesn't have. It's empty if there's none.

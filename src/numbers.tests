@@ -27,3 +27,16 @@ test "a gap starts above all the spans that touch" {
   expect set.first_gap(Span { first: 2, end: 4 }) == Span { first: 4, end: 4 }
   expect set.first_gap(Span { first: 7, end: 20 }) == Span { first: 9, end: 20 }
 }
+
+fn between(one: u8, other: u8) -> Span { Span { first: min(one, other), end: max(one, other) } }
+
+test "a count has just the set's numbers that are in bounds" (
+  ends: List<(u8, u8)>,
+  one: u8,
+  other: u8,
+) {
+  spans = ends.map(((a, b)) => between(a, b))
+  bounds = between(one, other)
+  numbers = List.filled_by(bounds.size(), i => bounds.first + i)
+  expect SpanSet.of(spans).count_in(bounds) == numbers.count(n => spans.any(span => span.has(n)))
+}

@@ -50,6 +50,9 @@ pub fn Range.new(span: Span) -> Range {
 
 pub fn Range.reserved(self) -> Span { Span { first: @settled, end: @next } }
 
+// The numbers that are spent or reserved.
+pub fn Range.passed(self) -> Span { Span { first: @numbers.first, end: @next } }
+
 pub fn Range.supplies(self, number: Int) -> Bool { not @is_removed and @numbers.has(number) }
 
 pub fn Range.remove(edit self) { @is_removed = true }
@@ -62,30 +65,34 @@ pub fn Range.continues(self, earlier: Range) -> Bool {
     and (@is_removed or not earlier.is_removed)
 }
 
-// How many fresh numbers the dock hasn't seen.
-pub fn Range.untouched_count(self) -> Int { @numbers.end - @next - @scanned.count_from(@next) }
+// Spans with just the numbers that are spent, reserved or scanned here.
+pub fn Range.touched(self) -> List<Span> {
+  claim every n: Int {
+    (any span in result { span.first <= n < span.end })
+      == (@numbers.first <= n < @next or @scanned.holds(n))
+  }
 
-// The first run of fresh numbers that the dock hasn't seen.
-fn Range.first_run(self) -> Span { @scanned.first_gap(Span { first: @next, end: @numbers.end }) }
-
-// The fresh numbers, less any at their start that the dock has already seen.
-pub fn Range.available(self) -> Span {
-  claim @next <= result.first and result.end == @numbers.end
-  claim every n in @next..result.first { @scanned.holds(n) }
-
-  Span { first: @first_run().first, end: @numbers.end }
+  var spans: List<Span> = [@passed()]
+  spans.extend(@scanned.spans.filter(span => span.end > @next))
+  spans
 }
 
-// Reserves `size` numbers, or as many as come before a scanned one or the range's end. A scan
+// The first run of fresh numbers that aren't `touched`. It's empty if there's none.
+pub fn Range.first_run(self, touched: SpanSet) -> Span {
+  touched.first_gap(Span { first: @next, end: @numbers.end })
+}
+
+// Reserves `size` numbers, or as many as come before a touched one or the range's end. A scan
 // inside a block vouches for the numbers below it, so an earlier scan must never end up in one.
-pub fn Range.reserve(edit self, size: Int) {
+pub fn Range.reserve(edit self, size: Int, touched: SpanSet) {
   proved require size >= 1, @settled == @next
-  claim @settled == old @available().first
-  claim @reserved().size() == min(size, old @first_run().size())
-  claim every n in @settled..@next { not @scanned.holds(n) }
+  claim @settled == old @first_run(touched).first
+  claim @reserved().size() == min(size, old @first_run(touched).size())
+  claim every n in old @next..@settled { touched.holds(n) }
+  claim every n in @settled..@next { not touched.holds(n) }
   claim @abandoned == old @abandoned and @scanned == old @scanned
 
-  run = @first_run()
+  run = @first_run(touched)
   @next = run.first + min(size, run.size())
   @settled = run.first
 }
