@@ -1,28 +1,49 @@
 // Divides a range into shipped, issued, doubtful and untouched numbers.
 import ./ledger { Ledger }
 import ./numbers { Bound, Serial, Span, SpanSet }
-import ./range { Range }
 
 pub type Category = shipped | issued | doubtful | untouched
 pub data Piece { numbers: Span, category: Category }
 
-// What each category means, one number at a time.
-pub spec fn category_of(range: Range, n: Int) -> Category {
-  if range.scanned.holds(n) { return :shipped }
-  if n >= range.next { return :untouched }
-  if n >= range.settled and has_no_scan(range, n, range.next) { return :doubtful }
-  if is_left_by_crash(range, n) { :doubtful } else { :issued }
+// What each category means, one number at a time. It doesn't matter which range it was used in.
+pub spec fn category_of(ledger: Ledger, n: Int) -> Category {
+  if ledger.is_scanned(n) { return :shipped }
+  if is_in_doubt(ledger, n) { return :doubtful }
+  if ledger.is_spent(n) or ledger.is_reserved(n) { :issued } else { :untouched }
 }
 
 // A block is handed out in order, so a scan also vouches for the numbers below it in its block.
-spec fn is_left_by_crash(range: Range, n: Int) -> Bool {
-  any block in range.abandoned.spans {
-    block.first <= n < block.end and has_no_scan(range, n, block.end)
+spec fn is_in_doubt(ledger: Ledger, n: Int) -> Bool {
+  any range in ledger.ranges {
+    (range.settled <= n < range.next and ledger.is_clear(n, range.next))
+      or any block in range.abandoned.spans {
+        block.first <= n < block.end and ledger.is_clear(n, block.end)
+      }
   }
 }
 
-spec fn has_no_scan(range: Range, first: Int, end: Int) -> Bool {
-  every span in range.scanned.spans { span.end <= first or end <= span.first }
+// What all of a ledger's ranges know, including the removed ones.
+pub type Account {
+  scanned: SpanSet,
+  doubtful: SpanSet,
+  passed: SpanSet,  // spent or reserved
+}
+
+pub spec fn Account.category_of(self, n: Int) -> Category {
+  if @scanned.holds(n) { return :shipped }
+  if @doubtful.holds(n) { return :doubtful }
+  if @passed.holds(n) { :issued } else { :untouched }
+}
+
+pub fn Account.new(ledger: Ledger) -> Account {
+  claim every n: Serial { result.category_of(n) == category_of(ledger, n) }
+
+  scanned = SpanSet.of(ledger.ranges.flat_map(range => range.scanned.spans))
+
+  // An open reservation counts as it would if its issuer were killed now.
+  blocks = ledger.ranges.flat_map(range => range.abandoned.spans + [range.reserved()])
+  doubtful = SpanSet.of(blocks.map(block => scanned.gap_at_end(block)))
+  Account { scanned, doubtful, passed: SpanSet.of(ledger.ranges.map(range => range.passed())) }
 }
 
 // The pieces run from `first` to `end`, and each starts where the one before it stops.
@@ -33,30 +54,29 @@ spec fn cover_exactly(pieces: [Piece], first: Int, end: Int) -> Bool {
     and every i in 1..pieces.size { pieces[i - 1].numbers.end == pieces[i].numbers.first }
 }
 
-spec fn is_right(range: Range, piece: Piece) -> Bool {
-  piece.numbers.first < piece.numbers.end and every n in piece.numbers.first..piece.numbers.end {
-    category_of(range, n) == piece.category
-  }
+spec fn Account.is_right(self, piece: Piece) -> Bool {
+  piece.numbers.first < piece.numbers.end
+    and every n in piece.numbers.first..piece.numbers.end { @category_of(n) == piece.category }
 }
 
-pub fn divide(range: Range) -> List<Piece> {
-  claim cover_exactly(result, range.numbers.first, range.numbers.end)
-  claim every piece in result { is_right(range, piece) }
+pub fn Account.divide(self, range: Span) -> List<Piece> {
+  claim cover_exactly(result, range.first, range.end)
+  claim every piece in result { @is_right(piece) }
   claim every piece in result {
-    range.numbers.first <= piece.numbers.first and piece.numbers.end <= range.numbers.end
+    range.first <= piece.numbers.first and piece.numbers.end <= range.end
   }
 
-  claim result.sum(piece => piece.numbers.size()) == range.numbers.size()
+  claim result.sum(piece => piece.numbers.size()) == range.size()
 
-  var pieces = List<Piece>(), at: Bound = range.numbers.first
-  while at < range.numbers.end {
-    invariant cover_exactly(pieces, range.numbers.first, at)
+  var pieces = List<Piece>(), at: Bound = range.first
+  while at < range.end {
+    invariant cover_exactly(pieces, range.first, at)
 
     // Joining two pieces of one category keeps this true.
-    invariant every piece in pieces { is_right(range, piece) }
-    invariant pieces.sum(piece => piece.numbers.size()) == at - range.numbers.first
+    invariant every piece in pieces { @is_right(piece) }
+    invariant pieces.sum(piece => piece.numbers.size()) == at - range.first
 
-    (category, end) = stretch_from(range, at)
+    (category, end) = @stretch_from(at, range.end)
     if pieces.last() is some(last) and last.category == category {
       pieces[pieces.size - 1] = Piece { numbers: Span { first: last.numbers.first, end }, category }
     } else {
@@ -69,31 +89,24 @@ pub fn divide(range: Range) -> List<Piece> {
   pieces
 }
 
-pub fn category_at(range: Range, number: Serial) -> Category {
-  require range.numbers.has(number)
-  claim result == category_of(range, number)
+pub fn Account.category_at(self, number: Serial) -> Category {
+  claim result == @category_of(number)
 
-  stretch_from(range, number).0
+  @stretch_from(number, number + 1).0
 }
 
-// Returns the category of `at`, and a bound up to which the numbers share it.
-fn stretch_from(range: Range, at: Serial) -> (Category, Bound) {
-  proved require range.numbers.has(at)
-  claim at < result.1 <= range.numbers.end
-  claim every n in at..result.1 { category_of(range, n) == result.0 }
+// Returns the category of `at`, and a bound of at most `limit` up to which the numbers share it.
+fn Account.stretch_from(self, at: Serial, limit: Bound) -> (Category, Bound) {
+  proved require at < limit
+  claim at < result.1 <= limit
+  claim every n in at..result.1 { @category_of(n) == result.0 }
 
-  var next_scan = range.numbers.end
-  if range.scanned.span_from(at) is some(scanned) {
-    if scanned.has(at) { return (:shipped, min(scanned.end, range.numbers.end)) }
-    next_scan = min(scanned.first, range.numbers.end)
-  }
-
-  if at >= range.next { return (:untouched, next_scan) }
-
-  // An open reservation counts as it would if its issuer were killed now.
-  block = range.abandoned.span_from(at) else range.reserved()
-  if at < block.first { return (:issued, min(block.first, next_scan)) }
-  if next_scan < block.end { (:issued, next_scan) } else { (:doubtful, block.end) }
+  (is_scanned, scan_end) = @scanned.run_from(at, limit)
+  if is_scanned { return (:shipped, scan_end) }
+  (is_doubtful, doubt_end) = @doubtful.run_from(at, scan_end)
+  if is_doubtful { return (:doubtful, doubt_end) }
+  (is_passed, end) = @passed.run_from(at, doubt_end)
+  (if is_passed { :issued } else { :untouched }, end)
 }
 
 // The scanned numbers that a removal has left in no range. They're still shipped.

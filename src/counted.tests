@@ -78,7 +78,8 @@ data Run { allowance: Few, count: Few, is_bulk: Bool, room: Few, stray: Few, sca
 
 // How many of sol's numbers are issued or doubtful, as they'd stay if the issuer were killed now.
 fn taken() -> Int {
-  pieces = saved_ledger("sol").ranges.flat_map(range => accounting.divide(range))
+  ledger = saved_ledger("sol")
+  pieces = ledger.ranges.flat_map(range => accounting.Account(ledger).divide(range.numbers))
   accounting.total(pieces, :issued) + accounting.total(pieces, :doubtful)
 }
 

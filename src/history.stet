@@ -4,7 +4,7 @@
 //
 // Saves take turns and are all or nothing, so each is one event. A save that fails or is cut off is
 // a `crash`, either before that event or after it. history.tests checks that the program agrees.
-import ./accounting { Piece }
+import ./accounting { Account, Piece }
 import ./block { Block }
 import ./ledger { Allowance, Count, Ledger }
 import ./numbers { Serial, Span }
@@ -206,17 +206,16 @@ pub fn History.fail_write(edit self, can_save: Bool) {
 // The report is true of what happened.
 pub proof fn report_is_true(history: History, range: Range, piece: Piece, n: Serial) {
   require history.ledger.ranges.has(range)
-  require accounting.divide(range).has(piece), piece.numbers.has(n)
+  require Account(history.ledger).divide(range.numbers).has(piece), piece.numbers.has(n)
   claim (piece.category == :shipped) == history.shipped.has(n)
   claim if history.ledger.shipments.has(n) { piece.category == :shipped }
   claim if piece.category == :issued { history.printed.has(n) or history.has_stray_scan }
   claim if piece.category == :doubtful { is_held(history.block, n) or is_lost(history.losses, n) }
   claim if piece.category == :untouched { not history.sent.has(n) }
 
-  prove accounting.category_of(range, n) == piece.category
-  prove history.ledger.is_scanned(n) == range.scanned.holds(n)
+  prove accounting.category_of(history.ledger, n) == piece.category
 
-  if piece.category == :issued { issued_is_vouched_for(history.ledger, range, n) }
+  if piece.category == :issued { issued_is_vouched_for(history.ledger, n) }
 }
 
 // Two trucks never have the same carton, and each that's on a truck has a place in the report.
@@ -227,14 +226,9 @@ pub proof fn trucks_share_no_carton(history: History, one: Id, other: Id, n: Ser
 }
 
 // A number counts as issued if it was never in doubt, or there's a scan above it in its block.
-proof fn issued_is_vouched_for(ledger: Ledger, range: Range, n: Serial) {
-  require ledger.ranges.has(range), range.numbers.has(n)
-  require accounting.category_of(range, n) == :issued
+proof fn issued_is_vouched_for(ledger: Ledger, n: Serial) {
+  require accounting.category_of(ledger, n) == :issued
   claim (ledger.is_spent(n) and not ledger.are_abandoned(n, n)) or any high: Serial {
     n < high and ledger.is_scanned(high) and share_block(ledger, n, high)
-  }
-
-  if range.scanned.span_from(n) is some(seen) {
-    prove ledger.is_scanned(seen.first) and n < seen.first
   }
 }

@@ -1,5 +1,5 @@
 // Compares the ledger and its report with a plain model that keeps a record for every number.
-import ./accounting { Category }
+import ./accounting { Account, Category }
 import ./ledger { Ledger }
 import ./numbers { Serial, Span }
 import ./sizing { Pace }
@@ -76,7 +76,7 @@ test "the report matches a model of every number" (events: List<Event>) {
       :scan(number) => scan(edit ledger, edit model, number)
     }
 
-    pieces = ledger.ranges.flat_map(range => accounting.divide(range))
+    pieces = ledger.ranges.flat_map(range => Account(ledger).divide(range.numbers))
     for n in 0..40 {
       reported = pieces.filter(piece => piece.numbers.has(n)).map(piece => piece.category)
       expected: List<Category> = if 3 <= n < 33 { [model.category(n)] } else { [] }

@@ -16,6 +16,13 @@ pub fn Span.size(self) -> Int { @end - @first }
 pub fn Span.is_empty(self) -> Bool { @first == @end }
 pub fn Span.has(self, number: Int) -> Bool { @first <= number < @end }
 
+// The numbers that both spans have, if there are any.
+pub fn Span.overlap(self, other: Span) -> Span? {
+  first = max(@first, other.first)
+  end = min(@end, other.end)
+  if first < end { Span { first, end } } else { none }
+}
+
 // People write a span with its last number, as in 100-199.
 pub fn Span.label(self) -> Text {
   if @size() == 1 { "{@first}" } else { "{@first}-{@end - 1}" }
@@ -90,6 +97,26 @@ pub fn SpanSet.first_gap(self, bounds: Span) -> Span {
   }
 
   Span { first, end: bounds.end }
+}
+
+// The numbers in `bounds` that are above all that the set has there.
+pub fn SpanSet.gap_at_end(self, bounds: Span) -> Span {
+  claim bounds.first <= result.first and result.end == bounds.end
+  claim every n in result.first..result.end { not @holds(n) }
+  claim result.first == bounds.first or @holds(result.first - 1)
+
+  top = @spans[..@spans.partition_point(span => span.first < bounds.end)].last() else return bounds
+  Span { first: max(bounds.first, min(top.end, bounds.end)), end: bounds.end }
+}
+
+// Returns whether the set has `at`, and a bound of at most `limit` up to which that stays so.
+pub fn SpanSet.run_from(self, at: Serial, limit: Bound) -> (Bool, Bound) {
+  proved require at < limit
+  claim at < result.1 <= limit
+  claim every n in at..result.1 { @holds(n) == result.0 }
+
+  span = @span_from(at) else return (false, limit)
+  if span.has(at) { (true, min(span.end, limit)) } else { (false, min(span.first, limit)) }
 }
 
 // Equal sets are the usual case, and comparing them saves a search for each span.

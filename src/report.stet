@@ -1,31 +1,37 @@
 // Lays out a customer's report, and what's on its shipments.
 import error
-import ./accounting { Category, Piece }
+import ./accounting { Account, Category, Piece }
 import ./ledger { Ledger }
-import ./numbers { Serial, SpanSet }
-import ./range { Range }
+import ./numbers { Serial, Span, SpanSet }
 import ./shipments { Id, Shipments }
 
 pub fn format(customer: Str, ledger: Ledger, lists_numbers: Bool) -> Text {
   var text = "{customer}: allowance {ledger.allowance} per crash\n"
+  account = Account(ledger)
   for range in ledger.ranges {
-    if not range.is_removed { text.add(format_range(range, lists_numbers)) }
+    if range.is_removed { continue }
+    text.add(format_range(account, range.numbers, lists_numbers))
+    text.add(format_held(ledger, range.numbers))
   }
 
   text.add(format_outside(accounting.shipped_outside(ledger), lists_numbers))
   text
 }
 
-fn format_range(range: Range, lists_numbers: Bool) -> Text {
-  pieces = accounting.divide(range)
+fn format_range(account: Account, range: Span, lists_numbers: Bool) -> Text {
+  pieces = account.divide(range)
   totals = Category.all.map(category => "{accounting.total(pieces, category)} {category.name}")
-  var text = "  range {range.numbers.label()}: {totals.join(", ")}\n"
+  var text = "  range {range.label()}: {totals.join(", ")}\n"
   if lists_numbers { text.add(list_pieces(pieces)) }
-  if not range.reserved().is_empty() {
-    text.add("    ({range.reserved().label()} is held by an issuer that's running or was killed)\n")
-  }
-
   text
+}
+
+// The block may have been reserved in a removed range that had some of these numbers.
+fn format_held(ledger: Ledger, range: Span) -> Text {
+  held = ledger.ranges.filter_map(owner => owner.reserved().overlap(range))
+  held
+    .map(span => "    ({span.label()} is held by an issuer that's running or was killed)\n")
+    .join("")
 }
 
 fn format_outside(shipped: SpanSet, lists_numbers: Bool) -> Text {
@@ -62,9 +68,12 @@ pub fn manifest(shipments: Shipments, id: Id) -> Text {
 }
 
 pub fn trace_number(ledger: Ledger, number: Serial) -> Text {
-  range = ledger.range_of(number) else fail error.other("{number} is outside the customer's ranges")
+  if ledger.range_of(number) is none {
+    fail error.other("{number} is outside the customer's ranges")
+  }
+
   place = if ledger.shipments.holder_of(number) is some(holder) { ", on {holder.id}" } else { "" }
-  "{number}: {accounting.category_at(range, number).name}{place}\n"
+  "{number}: {Account(ledger).category_at(number).name}{place}\n"
 }
 
 // `with_noun` would put commas in the count.
