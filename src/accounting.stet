@@ -115,7 +115,12 @@ pub fn shipped_outside(ledger: Ledger) -> SpanSet {
     result.holds(n) == (ledger.is_scanned(n) and not ledger.is_supplied(n))
   }
 
-  SpanSet.of(ledger.ranges.filter(range => range.is_removed).flat_map(range => range.scanned.spans))
+  var scans = List<Span>(), supplied = List<Span>()
+  for range in ledger.ranges {
+    if range.is_removed { scans.extend(range.scanned.spans) } else { supplied.push(range.numbers) }
+  }
+
+  SpanSet.of(scans).without(SpanSet.of(supplied))
 }
 
 pub fn total(pieces: [Piece], category: Category) -> Int {

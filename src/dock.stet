@@ -109,11 +109,11 @@ fn examine(ledger: Ledger, number: Serial, is_repeat: Bool, is_taken: Bool) -> F
   claim (result == :repeated) == (is_repeat and ledger.is_supplied(number))
   claim (result == :taken) == (is_taken and not is_repeat and ledger.is_supplied(number))
 
-  range = ledger.range_of(number) else return :foreign
+  if ledger.range_of(number) is none { return :foreign }
   if is_repeat { return :repeated }
   if is_taken { return :taken }
-  if range.scanned.has(number) { return :known }
-  if number >= range.next { return :unissued }
+  if ledger.has_scan(number) { return :known }
+  range = ledger.source_of(number) else return :unissued
   if number >= range.settled { return :reserved }
   if range.abandoned.has(number) { :recovered } else { :ordinary }
 }

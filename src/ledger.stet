@@ -16,12 +16,21 @@ pub type Ledger {
   pub readonly ranges: List<Range>,  // Removed ones stay in place, so a block's index stays right.
   pub readonly shipments: Shipments = shipments.empty,
 }
-  // No number is in two ranges.
+  // No number is in two ranges, unless the earlier one has been removed.
   // allow(slow-guard): ranges are added by hand, so a customer has hundreds at most.
   claim every i in 0..@ranges.size {
     every j in 0..i {
-      @ranges[i].numbers.end <= @ranges[j].numbers.first
+      @ranges[j].is_removed
+        or @ranges[i].numbers.end <= @ranges[j].numbers.first
         or @ranges[j].numbers.end <= @ranges[i].numbers.first
+    }
+  }
+
+  // Even then, a reserved number isn't spent or reserved in any other.
+  // allow(slow-guard): as above.
+  claim every i, one in @ranges {
+    every j, other in @ranges {
+      i == j or min(one.next, other.next) <= max(one.settled, other.numbers.first)
     }
   }
 
@@ -171,7 +180,8 @@ pub fn Ledger.new(allowance: Allowance) -> Ledger {
 pub fn Ledger.add_range(edit self, added: Span) {
   require not added.is_empty()
   claim fails == any range in old @ranges {
-    max(range.numbers.first, added.first) < min(range.numbers.end, added.end)
+    not range.is_removed
+      and max(range.numbers.first, added.first) < min(range.numbers.end, added.end)
   }
 
   claim if succeeds { @ranges == old @ranges + [Range(added)] } else { self == old self }
@@ -182,7 +192,7 @@ pub fn Ledger.add_range(edit self, added: Span) {
   }
 
   for range in @ranges {
-    if range.numbers.first < added.end and added.first < range.numbers.end {
+    if not range.is_removed and range.numbers.overlap(added) is not none {
       fail Refusal.overlaps(range.numbers)
     }
   }
@@ -209,6 +219,18 @@ pub fn Ledger.set_allowance(edit self, allowance: Allowance) {
 
 pub fn Ledger.range_of(self, number: Serial) -> read Range? {
   @ranges.first_where(range => range.supplies(number))
+}
+
+// The range that first spent or reserved a number, which may have been removed since.
+pub fn Ledger.source_of(self, number: Serial) -> read Range? {
+  @ranges.first_where(range => range.passed().has(number))
+}
+
+// The scan may have been recorded in a range that has been removed since.
+pub fn Ledger.has_scan(self, number: Serial) -> Bool {
+  claim result == @is_scanned(number)
+
+  @ranges.any(range => range.numbers.has(number) and range.scanned.has(number))
 }
 
 pub fn Ledger.reserved_count(self) -> Int { @ranges.sum(range => range.next - range.settled) }
@@ -458,7 +480,7 @@ pub fn Ledger.load(edit self, id: Id, numbers: [Serial]) {
   }
 
   var scanned = numbers.sorted()  // A large batch is looked up much faster in order.
-  scanned.retain(number => @range_of(number) is some(range) and range.scanned.has(number))
+  scanned.retain(number => @range_of(number) is not none and @has_scan(number))
   @shipments.load(id, scanned)
 }
 

@@ -119,6 +119,22 @@ pub fn SpanSet.run_from(self, at: Serial, limit: Bound) -> (Bool, Bound) {
   if span.has(at) { (true, min(span.end, limit)) } else { (false, min(span.first, limit)) }
 }
 
+pub fn SpanSet.without(self, other: SpanSet) -> SpanSet {
+  claim every n: Int { result.holds(n) == (@holds(n) and not other.holds(n)) }
+
+  var kept = List<Span>()
+  for span in @spans {
+    var first: Bound = span.first
+    while first < span.end {
+      (is_dropped, end) = other.run_from(first, span.end)
+      if not is_dropped { kept.push(Span { first, end }) }
+      first = end
+    }
+  }
+
+  SpanSet.of(kept)
+}
+
 // Equal sets are the usual case, and comparing them saves a search for each span.
 pub fn SpanSet.has_all(self, other: SpanSet) -> Bool {
   claim result == every n: Serial { @holds(n) or not other.holds(n) }

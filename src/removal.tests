@@ -1,13 +1,29 @@
 // Removes ranges, used or not, and while the line works.
 import server/scenarios { CommandResult, read_file_bytes, wait, write_file }
 import ./scenes {
-  ask, cartons, issuer_in_mid_block, load, manifest, numbers_in, refusal, with_acme,
+  ask, cartons, issuer_in_mid_block, listing, load, manifest, numbers_in, refusal, with_acme,
 }
 
 const heading = "acme: allowance 8 per crash\n"
 
 fn accept(commands: [Str]) {
   for command in commands { expect cartons(command) == CommandResult {} }
+}
+
+test "a mistyped range is removed, and the right one is used after the others" with scenarios {
+  with_acme(() => {
+    accept(["customer sol --allowance 50", "add sol 1000 99999", "add sol 200000 200099"])
+    expect cartons("remove sol 1000 9999")
+      == refusal("the customer has no range that's exactly 1000-9999")
+    accept(["remove sol 001000 99999", "add sol 1000 9999"])
+    expect cartons("issue sol -n 2") == CommandResult { stdout: "200000\n200001\n" }
+    expect cartons("report sol").stdout == """
+      sol: allowance 50 per crash
+        range 200000-200099: 0 shipped, 2 issued, 0 doubtful, 98 untouched
+        range 1000-9999: 0 shipped, 0 issued, 0 doubtful, 9000 untouched
+
+      """
+  })
 }
 
 test "only a whole range is removed, and a refusal changes nothing" with scenarios {
@@ -106,5 +122,62 @@ test "a running issuer notices an old ledger that lacks only a removal" with sce
     issuer.type_text("\n")
     expect issuer.wait_for_exit(5s) == 1 and issuer.stderr().contains("may be an old copy")
     expect numbers_in(issuer.stdout()).last() == 109
+  })
+}
+
+test "numbers that are added again keep their categories, and none goes out twice" with scenarios {
+  with_acme(() => {
+    issuer_in_mid_block().signal(:kill)
+    _ = cartons("scan acme", "100\n108\n116\n900")
+    accept(["remove acme 100 999", "add acme 98 499"])
+    expect cartons("issue acme -n 4").stdout == "98\n99\n115\n117\n"
+    expect listing()
+      == "issued 98-99, shipped 100, issued 101-107, shipped 108, doubtful 109-114, "
+        + "issued 115, shipped 116, issued 117, untouched 118-499, "
+        + "outside the ranges: 1 shipped, shipped 900"
+  })
+}
+
+test "the dock knows numbers from before their range was added again" with scenarios {
+  with_acme(() => {
+    issuer_in_mid_block().signal(:kill)
+    _ = cartons("issue acme -n 0")
+    expect load("T1", [100]).exit_code == 0 and cartons("scan acme", "101").exit_code == 0
+    accept(["remove acme 100 999", "add acme 100 999"])
+    expect load("T2", [100, 101, 102, 108, 115]) == CommandResult {
+      exit_code: 3,
+      stdout: """
+        5 scans
+          1 shipped
+          1 shipped from abandoned blocks: 108
+          1 already on shipment T1: 100
+          1 scanned before: 101
+          1 never issued, and now withheld: 115
+
+        """,
+    }
+
+    expect manifest("T2") == [101, 102, 108, 115]
+    expect cartons("trace acme 100").stdout == "100: shipped, on T1\n"
+    expect cartons("trace acme 107").stdout == "107: issued\n"
+  })
+}
+
+test "a range is corrected under a running issuer, and no number is wasted" with scenarios {
+  with_acme(() => {
+    issuer = issuer_in_mid_block()
+    accept(["add acme 1 2", "remove acme 100 999", "add acme 100 111"])
+    expect cartons("report --numbers").stdout.ends_with("""
+          issued    100-106
+          doubtful  107-111
+          (107-111 is held by an issuer that's running or was killed)
+
+      """)
+    ask(issuer, 5)
+    issuer.type_text("\n")
+    expect issuer.wait_for_exit(5s) == 1 and issuer.stderr().contains("no numbers are left")
+    expect numbers_in(issuer.stdout())[9..] == [1, 2, 109, 110, 111]
+    accept(["add acme 112 999"])
+    expect cartons("issue acme -n 1") == CommandResult { stdout: "112\n" }
   })
 }
