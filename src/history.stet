@@ -36,7 +36,6 @@ pub type History {
     @ledger.is_spent(n) or (@ledger.is_reserved(n) and not is_ahead(@block, n))
   }
 
-  claim every n in @sent { @ledger.is_supplied(n) }
   claim every n in @printed { @sent.has(n) }
   claim every n: Serial { @ledger.is_scanned(n) == @shipped.has(n) }
   claim if @block is some(block) { @ledger.has_block(block) }
@@ -45,6 +44,11 @@ pub type History {
   claim every method {
     (old @sent).is_prefix_of(@sent)
       and every i in (old @sent).size..@sent.size { not (old @ledger).is_scanned(@sent[i]) }
+  }
+
+  // Each number is in one of the customer's ranges when it goes out.
+  claim every method {
+    every i in (old @sent).size..@sent.size { (old @ledger).is_supplied(@sent[i]) }
   }
 
   // Only a crash or a failed write wastes a number, and each wastes no more than the allowance.
@@ -119,6 +123,7 @@ pub fn History.add_range(edit self, added: Span) {
   if not added.is_empty() { @ledger.add_range(added) }
 }
 
+pub fn History.remove_range(edit self, removed: Span) { @ledger.remove_range(removed) }
 pub fn History.set_allowance(edit self, allowance: Allowance) { @ledger.set_allowance(allowance) }
 
 pub fn History.scan(edit self, numbers: [Serial]) {
@@ -222,7 +227,7 @@ pub proof fn report_is_true(history: History, range: Range, piece: Piece, n: Ser
 pub proof fn trucks_share_no_carton(history: History, one: Id, other: Id, n: Serial) {
   require history.ledger.shipments.is_on(one, n)
   claim one == other or not history.ledger.shipments.is_on(other, n)
-  claim history.ledger.is_supplied(n)
+  claim history.ledger.is_supplied(n) or accounting.shipped_outside(history.ledger).holds(n)
 }
 
 // A number counts as issued if it was never in doubt, or there's a scan above it in its block.

@@ -24,6 +24,7 @@ type Event =
   | unload(Truck)
   | close(Truck)
   | allow(Few)
+  | correct(Few)
 
 type Events = List<Event> where it.size <= 12
 
@@ -93,6 +94,19 @@ fn Twin.count_out(edit self, count: Few) {
   @history.crash()  // It holds nothing by now.
 }
 
+// Removes the oldest range and adds it again, with a new start unless another range is in the way.
+fn Twin.correct(edit self, offset: Few) {
+  wrong = @history.ledger.ranges.first_where(range => not range.is_removed)?.numbers
+    else panic("each range is added again")
+  expect cartons("remove sol {wrong.first} {wrong.end - 1}") == CommandResult {}
+  @history.remove_range(wrong)
+  for first in [wrong.first + offset - 3, wrong.first] {
+    if first < wrong.end and cartons("add sol {first} {wrong.end - 1}").exit_code == 0 {
+      return @history.add_range(Span { first, end: wrong.end })
+    }
+  }
+}
+
 fn Twin.shipment(self, truck: Truck) -> Shipment? {
   @history.ledger.shipments.all.first_where(shipment => shipment.id == truck.id())
 }
@@ -145,6 +159,7 @@ fn Twin.apply(edit self, event: Event) {
       _ = cartons("close sol {truck.name}")
       @history.close(truck.id()) catch _ {}
     }
+    :correct(offset) => @correct(offset)
     :allow(allowance) => {
       exit_code = cartons("customer sol --allowance {allowance}").exit_code
       @history.set_allowance(allowance) catch _ {}
@@ -184,6 +199,20 @@ test "the program and a history agree on trucks that are loaded around a crash" 
     :close(:b),
     :load(:b, 2),
     :unload(:b),
+    :pack(9),
+  ])
+}
+
+test "the program and a history agree on ranges that are corrected under an issuer" with scenarios {
+  ending = each(Event.idle, Event.stop, Event.kill, Event.power_cut, Event.fail_write)
+  compare([
+    :pack(each(2, 5)),
+    :load(:a, 3),
+    :correct(1),
+    :correct(4),
+    ending,
+    :pack(9),
+    :correct(3),
     :pack(9),
   ])
 }

@@ -94,6 +94,8 @@ table Action | arguments: Str {
   allow      | "-d plant customer acme --allowance 3"
   add        | "-d plant add acme 1000 1999"
   add_across | "-d plant add acme 1500 2500"
+  remove     | "-d plant remove acme 100 999"
+  add_again  | "-d plant add acme 100 499"
   report     | "-d plant report"
 }
 
@@ -103,6 +105,6 @@ test "two commands at once act as if one ran after the other" (first: Action, se
 }
 
 test "whatever fails, a command happens completely or not at all" with scenarios {
-  action = each(Action.register, Action.allow, Action.add)
+  action = each(Action.register, Action.allow, Action.add, Action.remove)
   with_acme(() => check_all_or_nothing(action.arguments, reads: ["-d plant report"]))
 }

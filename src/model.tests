@@ -7,12 +7,13 @@ import ./sizing { Pace }
 type Few = Int where 1 <= it <= 7
 type Number = Int where 0 <= it < 40
 type Ending = stop | failed_write | kill
-type Event = shift(Shift) | scan(Number)
+type Event = shift(Shift) | scan(Number) | add(Number, Number) | remove(Few)
 
 // The dock records `scans` after the block has been reserved.
 data Shift { wanted: Few, scans: List<Number>, cartons: Few, ending: Ending }
 
 data Model {
+  ranges: List<Span> = [],
   printed: Set<Int> = Set(),
   scanned: Set<Int> = Set(),
   lost_blocks: List<List<Int>> = [],
@@ -27,13 +28,31 @@ fn Model.category(self, number: Int) -> Category {
   if @printed.has(number) { :issued } else { :untouched }
 }
 
+fn numbers_of(span: Span) -> List<Int> { List.filled_by(span.size(), i => span.first + i) }
+fn Model.supplies(self, number: Int) -> Bool { @ranges.any(range => range.has(number)) }
+
+fn Model.next(self) -> Int? {
+  @ranges.flat_map(numbers_of).first_where(number => @category(number) == :untouched)
+}
+
 fn scan(edit ledger: Ledger, edit model: Model, number: Number) {
   ledger.record_scans([number])
-  model.scanned.add(number)
+  if model.supplies(number) { model.scanned.add(number) }
+}
+
+fn add(edit ledger: Ledger, edit model: Model, added: Span) {
+  if numbers_of(added).any(number => model.supplies(number)) {
+    expect ledger.add_range(added) fails :overlaps(_)
+  } else {
+    ledger.add_range(added)
+    model.ranges.push(added)
+  }
 }
 
 fn work_shift(edit ledger: Ledger, edit model: Model, shift: Shift) {
-  var block = ledger.reserve(shift.wanted) else return
+  reserved = ledger.reserve(shift.wanted)
+  expect reserved?.reserved.first == model.next()
+  var block = copy reserved else return
   expect not model.scanned.any(number => block.reserved.has(number))
   for number in shift.scans { scan(edit ledger, edit model, number) }
   for carton in 1..=shift.cartons {
@@ -47,7 +66,7 @@ fn work_shift(edit ledger: Ledger, edit model: Model, shift: Shift) {
 
     number = ledger.next_in(block) else panic("a new block has no scans")
     block.advance()
-    expect model.category(number) == :untouched
+    expect number == model.next()
     if shift.ending is :failed_write and carton == shift.cartons {
       model.lost_blocks.push([number])
       break
@@ -59,7 +78,7 @@ fn work_shift(edit ledger: Ledger, edit model: Model, shift: Shift) {
 
   if shift.ending is :kill {
     expect block.reserved.size() <= 5
-    model.lost_blocks.push(List.filled_by(block.reserved.size(), i => block.reserved.first + i))
+    model.lost_blocks.push(numbers_of(block.reserved))
     ledger.abandon()
   } else {
     ledger.settle(block)
@@ -68,19 +87,27 @@ fn work_shift(edit ledger: Ledger, edit model: Model, shift: Shift) {
 
 test "the report matches a model of every number" (events: List<Event>) {
   var ledger = Ledger(5), model = Model {}
-  ledger.add_range(Span { first: 20, end: 33 })
-  ledger.add_range(Span { first: 3, end: 20 })
+  add(edit ledger, edit model, Span { first: 20, end: 33 })
+  add(edit ledger, edit model, Span { first: 3, end: 20 })
   for event in events {
     match event {
       :shift(shift) => work_shift(edit ledger, edit model, shift)
       :scan(number) => scan(edit ledger, edit model, number)
+      :add(a, b) => add(edit ledger, edit model, Span { first: min(a, b), end: max(a, b) + 1 })
+      :remove(at) => if not model.ranges.is_empty() {
+        ledger.remove_range(model.ranges.remove(at % model.ranges.size))
+      }
     }
 
-    pieces = ledger.ranges.flat_map(range => Account(ledger).divide(range.numbers))
+    ranges = ledger.ranges.filter(range => not range.is_removed).map(range => range.numbers)
+    expect ranges == model.ranges
+    pieces = ranges.flat_map(range => Account(ledger).divide(range))
+    outside = accounting.shipped_outside(ledger)
     for n in 0..40 {
       reported = pieces.filter(piece => piece.numbers.has(n)).map(piece => piece.category)
-      expected: List<Category> = if 3 <= n < 33 { [model.category(n)] } else { [] }
+      expected: List<Category> = if model.supplies(n) { [model.category(n)] } else { [] }
       expect reported == expected
+      expect outside.has(n) == (model.scanned.has(n) and not model.supplies(n))
     }
   }
 }

@@ -1,5 +1,6 @@
 // Removes ranges, used or not, and while the line works.
-import server/scenarios { CommandResult, read_file_bytes, wait, write_file }
+import tasks
+import server/scenarios { CommandResult, power_loss, read_file_bytes, wait, write_file }
 import ./scenes {
   ask, cartons, issuer_in_mid_block, listing, load, manifest, numbers_in, refusal, with_acme,
 }
@@ -179,5 +180,37 @@ test "a range is corrected under a running issuer, and no number is wasted" with
     expect numbers_in(issuer.stdout())[9..] == [1, 2, 109, 110, 111]
     accept(["add acme 112 999"])
     expect cartons("issue acme -n 1") == CommandResult { stdout: "112\n" }
+  })
+}
+
+test "numbers that were removed or used before don't count as left" with scenarios {
+  with_acme(() => {
+    _ = cartons("issue acme -n 500 --bulk")
+    accept(["remove acme 100 999", "add acme 100 629"])
+    _ = issuer_in_mid_block()
+    expect cartons("report").stdout.contains("508 issued, 1 doubtful, 21 untouched")
+  })
+}
+
+test "whatever fails as a range is corrected while the line works, no number repeats"
+    with scenarios {
+  set_time_limit(120s)
+  with_acme(() => {
+    accept(["add acme 1000 1999"])
+    runs = simulate(() => tasks.map_index(2, i => {
+      cartons(if i == 0 { "issue acme -n 3" } else { "remove acme 100 999" })
+    }))
+
+    power_loss()
+    is_removed = not cartons("report").stdout.contains("range 100-999")
+    expect is_removed or runs[1].exit_code != 0
+    if not is_removed { accept(["remove acme 100 999"]) }
+    accept(["remove acme 1000 1999", "add acme 98 109", "add acme 1000 1009"])
+
+    // These ranges have 22 numbers, and the run may have wasted the rest of its count.
+    before = numbers_in(runs[0].stdout)
+    after = numbers_in(cartons("issue acme -n 22 --bulk").stdout)
+    expect Set.of(before + after).size == before.size + after.size
+    expect after.size >= 22 - 3
   })
 }
