@@ -101,3 +101,14 @@ print(f"{speed:.0f} numbers a second, while the docks recorded {sum(loaded)} bat
 assert speed >= 100
 listed = cartons("shipments acme")
 assert all(f"D{dock}: {1000 * count} cartons, open" in listed for dock, count in enumerate(loaded))
+
+# The line is as fast once the range has been corrected, with all of those scans in the removed one.
+assert timed(f"remove acme {FIRST} {FIRST + 10 * ISSUED}") == ""
+assert "outside the ranges" in timed("report acme")
+assert timed(f"add acme {FIRST} {FIRST + 5 * ISSUED}") == ""
+assert "outside the ranges" not in timed("report acme")
+assert timed(f"trace acme {last[0]}") == f"{last[0]}: shipped, on T999\n"
+assert timed("scan acme --shipment ALL --check", scattered, exit_code=3).startswith(summary)
+speed = line_speed()
+print(f"{speed:.0f} numbers a second, after the correction")
+assert speed >= 100

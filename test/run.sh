@@ -43,3 +43,17 @@ cartons scan acme scans --shipment T2 > /dev/null
 cartons manifest acme T2 > out
 seq 1 2 1000000 | cmp - out
 test -z "$(cartons manifest acme T1)"
+
+# The range was mistyped. The right one starts lower, and ends among the cartons that have shipped.
+cartons remove acme 1 2000000
+cartons add acme 0 899999
+cartons report > out
+diff - out <<END
+acme: allowance 5000 per crash
+  range 0-899999: 450000 shipped, 449999 issued, 0 doubtful, 1 untouched
+  outside the ranges: 50000 shipped
+END
+
+cartons add acme 900000 1999999
+test "$(cartons issue acme -n 2 | paste -sd,)" = "0,1000002"
+test "$(cartons trace acme 999999)" = "999999: shipped, on T2"
