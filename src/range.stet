@@ -72,8 +72,9 @@ pub fn Range.touched(self) -> List<Span> {
       == (@numbers.first <= n < @next or @scanned.holds(n))
   }
 
+  // Nearly all scans are of numbers that have been passed, and needn't be looked at.
   var spans: List<Span> = [@passed()]
-  spans.extend(@scanned.spans.filter(span => span.end > @next))
+  spans.extend(@scanned.spans[@scanned.spans.partition_point(span => span.end <= @next)..])
   spans
 }
 
