@@ -1,6 +1,6 @@
 // Divides a range into shipped, issued, doubtful and untouched numbers.
 import ./ledger { Ledger }
-import ./numbers { Bound, Serial, Span, SpanSet }
+import ./numbers { Bound, Serial, Span, SpanSet, cover }
 
 pub type Category = shipped | issued | doubtful | untouched
 pub data Piece { numbers: Span, category: Category }
@@ -38,12 +38,53 @@ pub spec fn Account.category_of(self, n: Int) -> Category {
 pub fn Account.new(ledger: Ledger) -> Account {
   claim every n: Serial { result.category_of(n) == category_of(ledger, n) }
 
-  scanned = SpanSet.of(ledger.ranges.flat_map(range => range.scanned.spans))
+  scanned = scans_of(ledger)
+  passed = SpanSet.of(ledger.ranges.map(range => range.passed()))
+  prove every n: Int {
+    passed.holds(n) == (ledger.is_spent(n) or ledger.is_reserved(n))
+  }
 
-  // An open reservation counts as it would if its issuer were killed now.
+  Account { scanned, doubtful: doubts_of(ledger, scanned), passed }
+}
+
+fn scans_of(ledger: Ledger) -> SpanSet {
+  claim every n: Int { result.holds(n) == ledger.is_scanned(n) }
+
+  var spans = List<Span>()
+  for at, range in ledger.ranges {
+    invariant every n: Int {
+      cover(spans, n) == any done in ledger.ranges[..at] { done.scanned.holds(n) }
+    }
+
+    spans.extend(range.scanned.spans)
+  }
+
+  SpanSet.of(spans)
+}
+
+// An open reservation counts as it would if its issuer were killed now.
+fn doubts_of(ledger: Ledger, scanned: SpanSet) -> SpanSet {
+  proved require every n: Int { scanned.holds(n) == ledger.is_scanned(n) }
+  claim every n: Int { result.holds(n) == is_in_doubt(ledger, n) }
+
   blocks = ledger.ranges.flat_map(range => range.abandoned.spans + [range.reserved()])
-  doubtful = SpanSet.of(blocks.map(block => scanned.gap_at_end(block)))
-  Account { scanned, doubtful, passed: SpanSet.of(ledger.ranges.map(range => range.passed())) }
+  prove every n: Int {
+    is_in_doubt(ledger, n) == any block in blocks {
+      block.first <= n < block.end and ledger.is_clear(n, block.end)
+    }
+  }
+
+  var gaps = List<Span>()
+  for at, block in blocks {
+    invariant every n: Int {
+      cover(gaps, n)
+        == any done in blocks[..at] { done.first <= n < done.end and ledger.is_clear(n, done.end) }
+    }
+
+    gaps.push(scanned.gap_at_end(block))
+  }
+
+  SpanSet.of(gaps)
 }
 
 // The pieces run from `first` to `end`, and each starts where the one before it stops.
@@ -116,7 +157,16 @@ pub fn shipped_outside(ledger: Ledger) -> SpanSet {
   }
 
   var scans = List<Span>(), supplied = List<Span>()
-  for range in ledger.ranges {
+  for at, range in ledger.ranges {
+    invariant every n: Int {
+      cover(scans, n)
+        == any done in ledger.ranges[..at] { done.is_removed and done.scanned.holds(n) }
+    }
+
+    invariant every n: Int {
+      cover(supplied, n) == any done in ledger.ranges[..at] { done.supplies(n) }
+    }
+
     if range.is_removed { scans.extend(range.scanned.spans) } else { supplied.push(range.numbers) }
   }
 

@@ -117,13 +117,26 @@ spec fn share_block(ledger: Ledger, low: Int, high: Int) -> Bool {
   ledger.are_reserved(low, high) or ledger.are_abandoned(low, high)
 }
 
+spec fn has_same_categories(was: Ledger, now: Ledger) -> Bool {
+  every n: Serial {
+    accounting.category_of(now, n) == accounting.category_of(was, n)
+  }
+}
+
 pub fn History.new(allowance: Allowance) -> History { History { ledger: Ledger(allowance) } }
 
 pub fn History.add_range(edit self, added: Span) {
+  claim has_same_categories(old @ledger, @ledger)
+
   if not added.is_empty() { @ledger.add_range(added) }
 }
 
-pub fn History.remove_range(edit self, removed: Span) { @ledger.remove_range(removed) }
+pub fn History.remove_range(edit self, removed: Span) {
+  claim has_same_categories(old @ledger, @ledger)
+
+  @ledger.remove_range(removed)
+}
+
 pub fn History.set_allowance(edit self, allowance: Allowance) { @ledger.set_allowance(allowance) }
 
 pub fn History.scan(edit self, numbers: [Serial]) {

@@ -166,13 +166,13 @@ fn Issuer.wait_for_request(edit self, edit requests: io.Reader) -> Bool {
 // `needed` is what's left of a counted run, including this number.
 fn Issuer.hand_out(edit self, needed: Count?) {
   // No scan from before a number was asked for is of that number, or of a later one in its block,
-  // where a kill would leave it vouching for numbers that never went out.
+  // where a kill would leave it vouching for numbers that never went out. Nor had its block's range
+  // been removed by then.
   claim before deliver(block, number) {
-    (last Store.is_current(_, seen) returned true
-        and seen.ledger.is_clear(number, block.reserved.end))
+    (last Store.is_current(_, seen) returned true and seen.ledger.may_go_on(block, number))
       or (last Store.snapshot returned _
         and last Store.decode returned fresh
-        and fresh.is_clear(number, block.reserved.end))
+        and fresh.may_go_on(block, number))
   }
 
   // The number's block is in the latest save, or it's the one that the issuer came with.

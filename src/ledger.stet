@@ -1,7 +1,7 @@
 // All that's saved about one customer, and the ways that it may change.
 import bytes { Bytes }
 import ./block { Block }
-import ./numbers { Serial, Span, SpanSet }
+import ./numbers { Serial, Span, SpanSet, cover }
 import ./range { Range }
 import ./shipments { Id, Shipments }
 import ./sizing { Pace }
@@ -141,6 +141,13 @@ pub spec fn Ledger.has_block(self, block: Block) -> Bool {
     and range.next == block.reserved.end
 }
 
+// Whether a block's range hasn't been removed, and the dock has seen nothing in it from `number`
+// on.
+pub spec fn Ledger.may_go_on(self, block: Block, number: Int) -> Bool {
+  @is_clear(number, block.reserved.end)
+    and not (@ranges.get(block.range_index) is some(range) and range.is_removed)
+}
+
 spec fn Ledger.spent_count(self) -> Int {
   @ranges.sum(range => range.settled - range.numbers.first)
 }
@@ -203,6 +210,18 @@ pub fn Ledger.add_range(edit self, added: Span) {
 // What was spent, reserved or scanned in the range still is. Only the issuer knows how much of its
 // block has gone out, so it's left to end that reservation.
 pub fn Ledger.remove_range(edit self, removed: Span) {
+  claim succeeds == any range in old @ranges { not range.is_removed and range.numbers == removed }
+  claim if fails { self == old self }
+  claim if succeeds {
+    every n: Serial {
+      @is_supplied(n) == ((old self).is_supplied(n) and not removed.has(n))
+    }
+  }
+
+  // The other ranges stay as they were, and in their order.
+  claim @ranges.size == (old @ranges).size
+    and every at, was in old @ranges { was.numbers == removed or @ranges[at] == was }
+
   at = @ranges.find_where(range => not range.is_removed and range.numbers == removed)
     else fail Refusal.no_range(removed)
   @ranges[at].remove()
@@ -242,7 +261,14 @@ fn Ledger.touched(self) -> SpanSet {
   }
 
   var spans = List<Span>()
-  for range in @ranges { spans.append(range.touched()) }
+  for at, range in @ranges {
+    invariant every n: Int {
+      cover(spans, n) == any done in @ranges[..at] { done.has_touched(n) }
+    }
+
+    spans.append(range.touched())
+  }
+
   SpanSet.of(spans)
 }
 
@@ -404,6 +430,9 @@ pub fn Ledger.check_block(self, block: Block) {
 // Whether this can be a later state of `earlier`, and not an old copy.
 pub fn Ledger.continues(self, earlier: Ledger) -> Bool {
   claim if result { @follows(earlier) }
+  claim result
+    == (earlier.ranges.size <= @ranges.size
+      and every at, was in earlier.ranges { @ranges[at].continues(was) })
 
   if @ranges.size < earlier.ranges.size { return false }
   for at, was in earlier.ranges {
@@ -439,15 +468,10 @@ pub fn Ledger.abandon(edit self) {
 // block is of a carton that was labeled elsewhere, and after a kill it would vouch for those below
 // it.
 pub fn Ledger.next_in(self, block: Block) -> Serial? {
-  require block.range_index < @ranges.size
-  claim result
-    == if @is_clear(block.next, block.reserved.end) and not @ranges[block.range_index].is_removed {
-      block.peek()
-    } else {
-      none
-    }
+  claim result == if @may_go_on(block, block.next) { block.peek() } else { none }
+  claim if @has_block(block) and result is some(number) { @is_supplied(number) }
 
-  if @ranges[block.range_index].is_removed { return none }
+  if @ranges.get(block.range_index) is some(owner) and owner.is_removed { return none }
   rest = Span { first: block.next, end: block.reserved.end }
   if @ranges.any(range => range.scanned.has_any(rest)) { none } else { block.peek() }
 }

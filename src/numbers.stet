@@ -28,6 +28,10 @@ pub fn Span.label(self) -> Text {
   if @size() == 1 { "{@first}" } else { "{@first}-{@end - 1}" }
 }
 
+pub spec fn cover(spans: [Span], n: Int) -> Bool {
+  any span in spans { span.first <= n < span.end }
+}
+
 // The spans are in order and don't overlap, but they may touch.
 pub type SpanSet { pub readonly spans: List<Span> }
   claim every span in @spans { span.first < span.end }
@@ -39,9 +43,7 @@ pub fn SpanSet.new() -> SpanSet { SpanSet { spans: [] } }
 
 // The spans may come in any order, and those that touch or overlap are joined.
 pub fn SpanSet.of(take spans: List<Span>) -> SpanSet {
-  claim every n: Int {
-    result.holds(n) == any span in old spans { span.first <= n < span.end }
-  }
+  claim every n: Int { result.holds(n) == cover(old spans, n) }
 
   spans.retain(span => not span.is_empty())
   spans.sort_by(span => span.first)
@@ -123,9 +125,19 @@ pub fn SpanSet.without(self, other: SpanSet) -> SpanSet {
   claim every n: Int { result.holds(n) == (@holds(n) and not other.holds(n)) }
 
   var kept = List<Span>()
-  for span in @spans {
+  for at, span in @spans {
+    invariant every n: Int {
+      cover(kept, n) == (cover(@spans[..at], n) and not other.holds(n))
+    }
+
     var first: Bound = span.first
     while first < span.end {
+      invariant span.first <= first <= span.end
+      invariant every n: Int {
+        cover(kept, n)
+          == ((cover(@spans[..at], n) or span.first <= n < first) and not other.holds(n))
+      }
+
       (is_dropped, end) = other.run_from(first, span.end)
       if not is_dropped { kept.push(Span { first, end }) }
       first = end

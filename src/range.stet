@@ -5,7 +5,7 @@
 //
 // `settled` never goes down, which is why no number comes back. Dock scans don't move either mark.
 import bytes { Bytes }
-import ./numbers { Bound, Serial, Span, SpanSet }
+import ./numbers { Bound, Serial, Span, SpanSet, cover }
 
 pub type Range {
   pub readonly numbers: Span,
@@ -65,12 +65,13 @@ pub fn Range.continues(self, earlier: Range) -> Bool {
     and (@is_removed or not earlier.is_removed)
 }
 
+pub spec fn Range.has_touched(self, n: Int) -> Bool {
+  @numbers.first <= n < @next or @scanned.holds(n)
+}
+
 // Spans with just the numbers that are spent, reserved or scanned here.
 pub fn Range.touched(self) -> List<Span> {
-  claim every n: Int {
-    (any span in result { span.first <= n < span.end })
-      == (@numbers.first <= n < @next or @scanned.holds(n))
-  }
+  claim every n: Int { cover(result, n) == @has_touched(n) }
 
   // Nearly all scans are of numbers that have been passed, and needn't be looked at.
   var spans: List<Span> = [@passed()]
