@@ -219,8 +219,9 @@ pub fn Ledger.remove_range(edit self, removed: Span) {
   }
 
   // The other ranges stay as they were, and in their order.
-  claim @ranges.size == (old @ranges).size
-    and every at, was in old @ranges { was.numbers == removed or @ranges[at] == was }
+  claim @ranges.size == (old @ranges).size and every at, was in old @ranges {
+    (was.numbers == removed and not was.is_removed) or @ranges[at] == was
+  }
 
   at = @ranges.find_where(range => not range.is_removed and range.numbers == removed)
     else fail Refusal.no_range(removed)
@@ -399,6 +400,13 @@ pub fn Ledger.renew(edit self, finished: Block?, pace: Pace, needed: Count?) -> 
   claim if succeeds and result is none {
     every n: Serial {
       if @is_supplied(n) { @is_spent(n) or @is_scanned(n) }
+    }
+  }
+
+  // Beforehand, only the finished block was reserved.
+  claim if succeeds {
+    every n: Serial {
+      (old self).is_reserved(n) == (finished is some(block) and block.reserved.has(n))
     }
   }
 
