@@ -55,7 +55,7 @@
 - Only a batch's first scan of one of the customer's numbers is classed by the ledger. Each further
   one counts as "repeated in this batch", and the batch is still recorded.
 - Every scan outside the customer's ranges is counted as outside, and only there. It's then dropped,
-  so if a range with that number is added later, the number goes out unless it's scanned again first.
+  so if a range with that number is added later, it has the category that it had before that scan.
 - A scan or a removal that's recorded while that very number is being written doesn't stop it.
 - A scan can't be undone. One of an untouched number counts as shipped, and that number is skipped.
 - A scan inside a reserved or abandoned block is taken to be of a label that its issuer handed out,

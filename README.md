@@ -37,6 +37,26 @@ The exit code is 1 for a refusal or a failure, 2 for a wrong command line, and 3
 recorded but some were unreadable, repeated in their batch, already on another shipment, never
 issued, or outside the customer's ranges. A repeat may be two cartons with one label.
 
+## Correcting a mistyped range
+
+Say that you typed `add acme 1000 99999`, and the customer's letter said 1000 to 9999. Remove the
+wrong range by its two ends, exactly as the report shows them, and then add the right one.
+
+    $ cartons -d plant remove acme 1000 99999
+    $ cartons -d plant add acme 1000 9999
+
+The right range is used after the customer's others, like any new one. The ledger remembers what went
+out of the wrong one, so those numbers are still shipped, issued or doubtful, and never go out again.
+
+A running issuer carries on, and takes no more numbers from the removed range. **If no other range has
+numbers left, run both commands between two cartons,** since an issuer that's asked for a number when
+there's none exits with 1.
+
+A removed range leaves the report, and `scan` and `trace` treat its numbers as outside the ranges. But a
+scanned number stays shipped, and on its truck. Until a range has it again, the report counts it on a
+last line, such as `outside the ranges: 2 shipped`, and `--numbers` lists it. If that line is still there
+after the correction, the dock has scanned numbers that the customer never gave you.
+
 ## Shipments
 
 Give each truck an ID, and scan its cartons with `--shipment`. The first batch creates the shipment,
@@ -100,16 +120,17 @@ is the plant's job. **Don't issue from an old copy of it, and don't delete it.**
 a second machine doesn't know what has gone out since, and nor does the new ledger of a customer
 that's registered again, so either would repeat numbers. If you have to use one, first use up every
 number that may have gone out, by `issue -n K --bulk`, and throw those away. Such a ledger
-has lost the later shipments too. A release from before shipments calls a ledger damaged once this one
-has saved it, so stop any running issuer before you upgrade.
+has lost the later shipments and removals too. A release from before `remove` calls a ledger damaged
+once this one has saved it, so stop any running issuer before you upgrade.
 
 ## What's proved
 
 **Of every history.** src/history.stet runs the real ledger and block code through any series of
-reservations, clean stops, crashes, failed writes, scans, loadings, unloadings, closings, new ranges
-and changes of allowance.
+reservations, clean stops, crashes, failed writes, scans, loadings, unloadings, closings, new and
+removed ranges, and changes of allowance.
 
-- No number goes out twice. Each is the customer's, and was reserved before it went out.
+- No number goes out twice, even if its range is removed and added again. Each is in one of the
+  customer's ranges when it goes out, and was reserved before that.
 - No number goes out after it's been recorded as scanned.
 - Only a crash or a failed write wastes numbers, and each wastes no more than the allowance then.
 - In the report, the shipped numbers are just the scanned ones, an untouched one never went out, and
@@ -118,13 +139,17 @@ and changes of allowance.
   scanned a number in a reserved or abandoned block that its issuer hadn't handed out.
 - No number is on two shipments, and each that's on one is shipped in the report.
 - A closed shipment never changes.
+- Adding or removing a range changes no number's category.
 
 **Of the program itself.**
 
 - No command's save makes a spent number usable again or forgets a scan. Only the issuer opens or
   ends a reservation, and registering a customer never replaces a ledger.
 - A ledger's allowance is the one that it was last given, and its numbers are just those of the
-  ranges that were added.
+  ranges that were added and haven't been removed.
+- A removal is accepted just if it names one whole range that's still there. It leaves the other ranges
+  as they were and in their order, and a running issuer doesn't take the result for an old ledger.
+- The numbers that the report has outside the ranges are just the scanned ones that no range has.
 - A saved ledger's bytes read back as the same ledger.
 - The issuer takes its lock and abandons any open block before it starts. It prints a number only
   from a block that's in its latest save, after that save has succeeded, and moves past each number
@@ -134,7 +159,7 @@ and changes of allowance.
   within the allowance that it read at its start.
 - Each time a number is asked for, the issuer checks that its copy of the ledger is current or reads
   it again. It prints no number while this copy has a scan of it, or of a later one in its block,
-  and it passes no number in a block without writing it.
+  or shows the block's range as removed. It passes no number in a block without writing it.
 - A running issuer takes no copy that has lost a spent number or a scan since the one before it.
 - A new block has only numbers that the customer supplied, and that aren't spent or scanned. The
   ledger says that none are left only when all of them are spent or scanned.
@@ -160,8 +185,8 @@ and changes of allowance.
 - A history takes each number that was written whole as used, so its waste leaves out lost output.
 - That the commands take just the steps of a history is tested, by comparing the two in
   src/history.tests.
-- A scan that's recorded after the issuer has looked at the ledger doesn't stop that one number,
-  even if its write is waiting on a full pipe. A history counts it as coming after the write.
+- A scan or a removal that's recorded after the issuer has looked at the ledger doesn't stop that one
+  number, even if its write is waiting on a full pipe. A history counts it as coming after the write.
 - That the issuer can tell its copy is out of date, from the file's identity, is only tested.
 - The proofs don't rule out a panic. One counts as a crash, and so does a save that fails.
 
@@ -176,6 +201,8 @@ and changes of allowance.
 - That a batch's scans and its loading, or an unloading, survive a crash whole or not at all, that
   docks can work at once, that a refusal changes nothing, and that `--check` answers as recording
   would. src/trucks.tests compares the shipment commands' output with a plain model's.
+- That a removal survives a crash whole or not at all, that the line carries on through one, and that
+  ranges are used in the order they were added.
 - The text of commands, scans and reports, and that `main` passes on the options and the exit code.
 
 A ledger's checksum and the consistency of its ranges are checked each time it's read.
