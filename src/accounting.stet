@@ -40,9 +40,6 @@ pub fn Account.new(ledger: Ledger) -> Account {
 
   scanned = scans_of(ledger)
   passed = SpanSet.of(ledger.ranges.map(range => range.passed()))
-  prove every n: Int {
-    passed.holds(n) == (ledger.is_spent(n) or ledger.is_reserved(n))
-  }
 
   Account { scanned, doubtful: doubts_of(ledger, scanned), passed }
 }

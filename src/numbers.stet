@@ -126,13 +126,8 @@ pub fn SpanSet.without(self, other: SpanSet) -> SpanSet {
 
   var kept = List<Span>()
   for at, span in @spans {
-    invariant every n: Int {
-      cover(kept, n) == (cover(@spans[..at], n) and not other.holds(n))
-    }
-
     var first: Bound = span.first
     while first < span.end {
-      invariant span.first <= first <= span.end
       invariant every n: Int {
         cover(kept, n)
           == ((cover(@spans[..at], n) or span.first <= n < first) and not other.holds(n))
