@@ -125,69 +125,81 @@ once this one has saved it, so stop any running issuer before you upgrade.
 
 ## What's proved
 
-**Of every history.** src/history.stet runs the real ledger and block code through any series of
-reservations, clean stops, crashes, failed writes, scans, loadings, unloadings, closings, new and
-removed ranges, and changes of allowance.
+Here a number is *spent* once the ledger has it down as handed out or abandoned. The next section gives
+the gaps that these rules share.
+
+**Of every history.** A history is any series of reservations, clean stops, crashes, failed writes,
+scans, loadings, unloadings, closings, new and removed ranges, and changes of allowance.
+src/history.stet runs the real ledger and block code through them.
 
 - No number goes out twice, even if its range is removed and added again. Each is in one of the
   customer's ranges when it goes out, and was reserved before that.
 - No number goes out after it's been recorded as scanned.
-- Only a crash or a failed write wastes numbers, and each wastes no more than the allowance then.
+- Only a crash or a failed write wastes numbers, and each wastes no more than the allowance at the time.
 - In the report, the shipped numbers are just the scanned ones, an untouched one never went out, and
   a doubtful one is still reserved or was left by a crash or a failed write.
-- An issued one did go out. This alone depends on the dock: it's proved only as long as nobody has
-  scanned a number in a reserved or abandoned block that its issuer hadn't handed out.
+- A number that the report calls issued did go out, unless the dock has ever scanned a number in a
+  reserved or abandoned block that hadn't been handed out.
 - No number is on two shipments, and each that's on one is shipped in the report.
 - A closed shipment never changes.
 - Adding or removing a range changes no number's category.
 
-**Of the program itself.**
+**Of the ledger and the report.**
 
-- No command's save makes a spent number usable again or forgets a scan. Only the issuer opens or
-  ends a reservation, and registering a customer never replaces a ledger.
-- A ledger's allowance is the one that it was last given, and its numbers are just those of the
-  ranges that were added and haven't been removed.
-- A removal is accepted just if it names one whole range that's still there. It leaves the other ranges
-  as they were and in their order, and a running issuer doesn't take the result for an old ledger.
+- No command makes a spent number usable again or forgets a scan. Only the issuer opens or ends a
+  reservation, and registering a customer never replaces a ledger.
+- A ledger's allowance is the last one that it accepted, and it supplies just the numbers of the ranges
+  that were added and haven't been removed.
+- A removal is accepted if it names one whole range that's still there, and refused otherwise. It leaves
+  the other ranges as they were and in their order, and a running issuer doesn't mistake the result for
+  an old ledger.
+- A saved ledger reads back as the same ledger.
+- The report divides a range with no gap or overlap, and the four totals add up to the range's size.
 - The numbers that the report has outside the ranges are just the scanned ones that no range has.
-- A saved ledger's bytes read back as the same ledger.
-- The issuer takes its lock and abandons any open block before it starts. It prints a number only
-  from a block that's in its latest save, after that save has succeeded, and moves past each number
-  that it writes, even in part.
-- A run with `-n K` writes at most K numbers, and each block that it reserves has at most K less
-  those already written. Without `--bulk`, it changes no ledger and writes no number unless K is
-  within the allowance that it read at its start.
-- Each time a number is asked for, the issuer checks that its copy of the ledger is current or reads
-  it again. It prints no number while this copy has a scan of it, or of a later one in its block,
-  or shows the block's range as removed. It passes no number in a block without writing it.
-- A running issuer takes no copy that has lost a spent number or a scan since the one before it.
+
+**Of the issuer.**
+
+- It takes its lock, and abandons any block that's still reserved, before it starts.
+- It prints a number only after it has saved that number's block. It moves past each number that it
+  writes, even in part, and past no other in the block.
+- A run with `-n K` writes at most K numbers, and never reserves more than it has left to write.
+  Without `--bulk`, it writes and saves nothing if K is more than the allowance at its start.
+- Before each number, it checks whether the ledger has changed, and if so reads it again. It doesn't print
+  the number if that shows its range as removed, or a scan of it or of a later one in its block.
+- It doesn't go on with a ledger that has lost a spent number or a scan since it last read it.
 - A new block has only numbers that the customer supplied, and that aren't spent or scanned. The
   ledger says that none are left only when all of them are spent or scanned.
-- Abandoning a block puts just that block in doubt. Giving one back does that only to numbers that
-  the issuer passed without a whole write, and frees just those that it hadn't reached.
-- Recording a batch that has one of the customer's numbers twice never gives the exit code 0. Reading
-  its lines as numbers, and the summary's counts, are only tested.
-- Recording a batch for one shipment that has a number from another never gives the exit code 0.
-- No command's save changes a closed shipment, puts a number on a second shipment, or leaves one on a
+- Abandoning a block puts just that block in doubt. Giving one back frees the numbers that the issuer
+  hadn't reached, and puts in doubt only those whose write failed.
+
+**Of the dock.**
+
+- A batch that has one of the customer's numbers twice never exits with 0.
+- A batch for one shipment that has a number from another never exits with 0. This is proved while the
+  number is in the customer's ranges. One that a removal has left outside them gives exit code 3, like
+  any scan outside the ranges, but that's only tested.
+- No command changes a closed shipment, puts a number on a second shipment, or leaves one on a
   shipment without its scan.
-- Recording a batch for a shipment marks each of the customer's numbers in it as scanned, and adds
-  just those that no other shipment has. An unloading that's accepted has only numbers that were
-  aboard, and takes off just those. Which batches are refused is only tested.
+- A batch for a shipment marks each of the customer's numbers in it as scanned, and loads just those
+  that no other shipment has.
+- An unloading that's accepted has only numbers that were aboard, and takes off just those.
 - `scan` and `unload` change the ledger at most once, and `scan --check` never does.
-- The pieces that a range is divided into cover it with no gap or overlap, and the four totals add
-  up to the range's size.
 
 ## Where the proofs stop
 
+- The proofs are about numbers that have been read, and answers that have yet to be printed. Reading
+  the command line and the scans is only tested. So is what's printed from a ledger, including which
+  ranges the report lists, and the counts and lists in a batch's summary.
+- That each command makes the change that you asked for, saves it, and takes no step that a history
+  lacks is only tested. src/history.tests compares the commands with a history. Which batches and
+  unloadings are refused is only tested too.
 - A history assumes one issuer at a time, and saves that take turns, are all or nothing, and last.
-  Those come from locks and syncs, which are only tested. It also assumes that nobody puts back an
-  old ledger.
-- A history takes each number that was written whole as used, so its waste leaves out lost output.
-- That the commands take just the steps of a history is tested, by comparing the two in
-  src/history.tests.
+  Those come from locks and syncs, which are only tested. It also assumes that nobody deletes a ledger
+  or puts back an old one.
+- A number that was written whole counts as used, so the limit on waste leaves out lost output.
 - A scan or a removal that's recorded after the issuer has looked at the ledger doesn't stop that one
   number, even if its write is waiting on a full pipe. A history counts it as coming after the write.
-- That the issuer can tell its copy is out of date, from the file's identity, is only tested.
+- That the issuer's check notices every change to the ledger's file is only tested.
 - The proofs don't rule out a panic. One counts as a crash, and so does a save that fails.
 
 ## What's only tested
@@ -203,6 +215,6 @@ removed ranges, and changes of allowance.
   would. src/trucks.tests compares the shipment commands' output with a plain model's.
 - That a removal survives a crash whole or not at all, that the line carries on through one, and that
   ranges are used in the order they were added.
-- The text of commands, scans and reports, and that `main` passes on the options and the exit code.
+- That `main` passes on the options and the exit code.
 
 A ledger's checksum and the consistency of its ranges are checked each time it's read.
