@@ -76,3 +76,76 @@ These are gaps that the claims, README.md or NOTES.md leave. Each was tried, and
   scans (under a second).
 
 Power cuts, and several users sharing a data folder, weren't tried.
+
+## 2027-01-08, a second review, of commit 5ae628a
+
+The code is the same, so the bug and the gaps above still stand. This review looked elsewhere, and found
+one small bug. Nothing made a number go out twice, lost a saved scan or made a crash cost more than the
+allowance.
+
+### Bug: a command that only reads can fail because an issuer is running
+
+Take the ledger that slow/thousand_trucks.py leaves, with 1,000 shipments of 1,000 cartons. Run a report
+at low priority, as a scheduled job might, on the same core as a busy issuer:
+
+    taskset -c 0 cartons -d plant issue acme -n 900000 --bulk > /dev/null &
+    for i in $(seq 60); do taskset -c 0 nice -n 19 cartons -d plant report; done
+
+Each run should print the report and exit with 0, however slowly. The ledger is sound, and README.md says
+of an issuer that "the other commands work while it runs". But 17 of the 60 exited with 1, saying:
+
+    cartons: "plant/acme/ledger": it has changed since it was read
+
+`scan --check` failed the same way once in 40 runs, beside a line that asked for one number at a time, as
+fast as it could. Nothing is changed or lost, and another try can succeed. It never showed at normal
+priority, in over 70,000 lookups. A small ledger shows it too, if its reads are slowed while an issuer
+with an allowance of 1 runs in bulk:
+
+    strace -f -o /dev/null -e inject=preadv2:delay_exit=30000 cartons -d plant report
+
+### For the owner to decide
+
+These are further gaps that README.md or NOTES.md leave. Each was tried, and could hurt a user.
+
+11. **A number that was never issued is flagged only once.** Scan an unissued 5000 without `--shipment`
+    (exit code 3), and its truck's batch then loads it as "scanned before", with exit code 0. If a dock
+    is killed between its save and its summary, nobody is warned at all: the same file then exits with
+    0, and the ledger calls the number shipped, like any other.
+12. **The cartons of a truck that's refused and comes back can't be shipped again.** Once T1 is closed,
+    `unload` is refused, and on any other truck they're "already on shipment T1" and stay off its
+    manifest. Closing the wrong ID by mistake can't be undone either.
+13. **A file that's scanned under the wrong customer uses up that customer's numbers for good.** Two
+    customers may have the same numbers. Scanning 1000-1999 as `sol`, who has 1000-2999 and allows 5,
+    exits with 3, but withholds all 1,000. Neither `unload` nor `remove` and `add` brings them back.
+14. **A line is slower than README.md says when few numbers are left.** With 1,000 shipments and an
+    allowance of 50, it promises over 200 numbers a second, and the shipments ticket asked for 100. A line
+    got about 300 with a million numbers left, 62 to 76 over the last 1,000, and 16 over the last 200.
+    That follows from holding a block to a twentieth of what's left.
+15. **Lowering the allowance can mean pausing the line.** On that ledger, five cartons a second
+    keep a block of 50 reserved, and all 14 tries at `--allowance 10` were refused.
+16. **A dock that's suspended in the middle of its save stops the line.** The issuer waited, and logged why.
+    A SIGTERM then took 30 s to end it, and counted as a crash.
+17. **Scans that are typed or piped in are only refused once they've all been made,** and are then gone.
+    `scan acmee` reads to the end of its input before it says that there's no such customer.
+18. **The whole report leaves out a customer whose ledger has been deleted,** and exits with 0, though that
+    customer's folder is still there.
+
+### What else was tried
+
+- About 3,000 single faults, each at one system call of `issue`, `scan`, `unload`, `close`, `remove`,
+  `customer` or `report`: a kill, a stop signal, an I/O error, a full disk, no permission or no locks. Each
+  change was saved whole or not at all, and exit code 0 always meant that it was saved. If the folder's
+  sync fails, the change is there and the exit code is 1, as in gap 9.
+- Twelve docks, an issuer and a reader at once for 100 s, with 16,000 docks killed among 40,000, and the
+  issuer killed over and over. No accepted batch was lost, and none was saved in part.
+- Ledgers written by four earlier releases, each with a killed issuer's block. Their reports stayed the
+  same, and issuing went on from the right number.
+- Each bit of a ledger flipped, and bytes added to its end. All were refused.
+- Odd command lines: numbers with commas, signs, exponents or other digits, repeated options, an option
+  with its value missing, and customers named `help` or `-x`.
+- Scans from a named pipe, a terminal that hangs up, a file whose name isn't UTF-8, and in UTF-16.
+- 3,000 ranges (800 numbers a second), docks beside a line at full speed (under half a second a batch), and
+  an issuer through 45,000 saves, whose memory and open files didn't grow.
+
+Power cuts and running as several users still weren't tried. A trace shows a save syncing its file, renaming
+it and syncing the folder before a number is written, and a save keeps the ledger's owner, group and mode.
