@@ -89,6 +89,19 @@ test "a removed range's shipped numbers stay in the report and on their trucks" 
   })
 }
 
+test "a scan outside the ranges is counted only there, even if it's on another truck"
+    with scenarios {
+  with_acme(() => {
+    _ = cartons("issue acme -n 5")
+    expect load("T1", [101, 103]).exit_code == 0
+    accept(["remove acme 100 999", "add acme 103 499"])
+    summary = "2 scans\n  1 already on shipment T1: 103\n  1 outside the customer's ranges: 101\n"
+    expect cartons("scan acme --shipment t2 --check", "101\n103\n")
+      == CommandResult { exit_code: 3, stdout: summary + "nothing was recorded\n" }
+    expect load("t2", [101, 103]) == CommandResult { exit_code: 3, stdout: summary }
+  })
+}
+
 test "a running issuer carries on when a range before or after its own is removed" with scenarios {
   with_acme(() => {
     accept(["add acme 1000 1999", "add acme 2000 2999", "add acme 3000 3999"])
