@@ -1,7 +1,7 @@
 import server/scenarios {
   CommandResult, check_all_or_nothing, check_concurrent, read_file_bytes, write_file,
 }
-import ./scenes { ask, cartons, issuer_in_mid_block, listing, with_acme }
+import ./scenes { ask, cartons, issuer_in_mid_block, listing, numbers_in, with_acme }
 
 test "scans account for an abandoned block, and free none of it" with scenarios {
   with_acme(() => {
@@ -99,8 +99,8 @@ test "a number that a batch has twice needs attention, and is still recorded" wi
 // After a kill in the block 107-114, these cover every class of scan.
 type Nearby = Int where 97 <= it <= 117
 
-fn scan(numbers: [Nearby]) -> CommandResult {
-  cartons("scan acme", numbers.map(number => "{number}").join("\n"))
+fn scan(numbers: [Nearby], options: Str = "") -> CommandResult {
+  cartons("scan acme{options}", numbers.map(number => "{number}").join("\n"))
 }
 
 test "repeats add their own line to a summary, and change nothing else" (
@@ -129,6 +129,52 @@ test "repeats add their own line to a summary, and change nothing else" (
     others = scanned.stdout.lines()[1..].filter(line => not line.contains("repeated"))
     expect others == expected.stdout.lines()[1..]
     expect not expected.stdout.contains("repeated") and listing() == expected_listing
+  })
+}
+
+// The count and the numbers on each line of a summary. Ordinary cartons aren't listed.
+fn findings(summary: Str) -> List<(Int, List<Int>)> {
+  summary.lines().filter(line => line.starts_with("  ")).map(line => {
+    count = line.trim().cut(' ').0.to_int() else panic("a finding begins with its count")
+    listed = (line.cut(':').1 else "").replace(",", "").words().list().flat_map(span => {
+      ends = numbers_in(span.replace("-", "\n"))
+      List.filled_by(ends[ends.size - 1] - ends[0] + 1, i => ends[0] + i)
+    })
+
+    (count, listed)
+  })
+}
+
+table Place | option: Str {
+  no_truck  | ""
+  first     | " --shipment T1"
+  second    | " --shipment T2"
+}
+
+test "a summary counts each scan exactly once, however the range was corrected" (
+  earlier: [Place?; 18],  // how each of 100-117 was scanned before, if it was
+  first: Nearby,
+  place: Place,
+  others: List<Nearby>,
+) with scenarios {
+  with_acme(() => {
+    issuer_in_mid_block().signal(:kill)
+    numbers = List.filled_by(earlier.size, i => Nearby(100 + i))
+    for to in Place.all {
+      _ = scan(numbers.filter(n => earlier[n - 100] == to), to.option)
+    }
+
+    expect cartons("remove acme 100 999") == CommandResult {}
+    expect cartons("add acme {first} 999") == CommandResult {}
+
+    batch = numbers + others
+    for check in [" --check", ""] {
+      lines = findings(scan(batch, "{place.option}{check}").stdout)
+      expect lines.sum(((count, _)) => count) == batch.size
+      for n in 97..=117 {
+        expect lines.count(((_, listed)) => listed.has(n)) <= batch.count(scanned => scanned == n)
+      }
+    }
   })
 }
 
