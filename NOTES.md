@@ -27,6 +27,7 @@
 14. A removal leaves the customer's other ranges, their order and their part of the report as they
     were.
 15. Even in a crash, a range is removed whole or not at all.
+16. A batch's summary counts each scan exactly once.
 
 ## Other rules
 - Numbers are unique for each customer, so two customers may supply the same ones.

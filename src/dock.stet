@@ -159,7 +159,7 @@ pub fn Batch.summarize(self, ledger: Ledger, shipment: Id?) -> Summary {
   for finding in Finding.all {
     scans = found.get(finding) else continue
     if finding is :taken {
-      summary.text.add(list_taken(ledger.shipments, taken))
+      summary.text.add(list_taken(ledger.shipments, Set.of(scans)))
     } else {
       details = if finding.is_listed { ": {as_spans(scans)}" } else { "" }
       summary.text.add("  {scans.size} {finding.heading}{details}\n")
