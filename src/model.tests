@@ -1,5 +1,7 @@
-// Compares the ledger and its report with a plain model that keeps a record for every number.
+// Compares the ledger, its report and the dock with a plain model that has a record for every
+// number.
 import ./accounting { Account, Category }
+import ./dock { Batch }
 import ./ledger { Ledger }
 import ./numbers { Serial, Span }
 import ./sizing { Pace }
@@ -16,6 +18,7 @@ data Model {
   ranges: List<Span> = [],
   printed: Set<Int> = Set(),
   scanned: Set<Int> = Set(),
+  unissued: Set<Int> = Set(),  // those that were untouched at their first scan
   lost_blocks: List<List<Int>> = [],
 }
 
@@ -35,9 +38,18 @@ fn Model.next(self) -> Int? {
   @ranges.flat_map(numbers_of).first_where(number => @category(number) == :untouched)
 }
 
-fn scan(edit ledger: Ledger, edit model: Model, number: Number) {
+// A number that an issuer holds isn't untouched, whether or not it has gone out.
+fn scan(edit ledger: Ledger, edit model: Model, number: Number, is_held: Bool = false) {
   ledger.record_scans([number])
-  if model.supplies(number) { model.scanned.add(number) }
+  if not model.supplies(number) { return }
+  if model.category(number) == :untouched and not is_held { model.unissued.add(number) }
+  model.scanned.add(number)
+}
+
+fn needs_attention(ledger: Ledger, number: Int) -> Bool {
+  var batch = Batch.new()
+  batch.add_line("{number}")
+  batch.summarize(ledger, none).needs_attention
 }
 
 fn add(edit ledger: Ledger, edit model: Model, added: Span) {
@@ -54,7 +66,10 @@ fn work_shift(edit ledger: Ledger, edit model: Model, shift: Shift) {
   expect reserved?.reserved.first == model.next()
   var block = copy reserved else return
   expect not model.scanned.any(number => block.reserved.has(number))
-  for number in shift.scans { scan(edit ledger, edit model, number) }
+  for number in shift.scans {
+    scan(edit ledger, edit model, number, is_held: block.reserved.has(number))
+  }
+
   for carton in 1..=shift.cartons {
     if block.peek() is none { break }
     has_scan_ahead = model.scanned.any(n => block.next <= n < block.reserved.end)
@@ -85,7 +100,7 @@ fn work_shift(edit ledger: Ledger, edit model: Model, shift: Shift) {
   }
 }
 
-test "the report matches a model of every number" (events: List<Event>) {
+test "the report and the dock match a model of every number" (events: List<Event>) {
   var ledger = Ledger(5), model = Model {}
   add(edit ledger, edit model, Span { first: 20, end: 33 })
   add(edit ledger, edit model, Span { first: 3, end: 20 })
@@ -108,6 +123,9 @@ test "the report matches a model of every number" (events: List<Event>) {
       expected: List<Category> = if model.supplies(n) { [model.category(n)] } else { [] }
       expect reported == expected
       expect outside.has(n) == (model.scanned.has(n) and not model.supplies(n))
+
+      is_wrong = not model.supplies(n) or model.category(n) == :untouched or model.unissued.has(n)
+      expect needs_attention(ledger, n) == is_wrong
     }
   }
 }

@@ -6,7 +6,7 @@ import ./scenes {
 }
 
 type Truck = z | a | m
-type Number = Int where 99 <= it <= 105  // 99 isn't acme's, and 104 and 105 were never issued.
+type Number = Int where 99 <= it <= 105  // At first, 99 isn't acme's, and 100-103 are issued.
 type Numbers = List<Number> where it.size <= 5
 
 type Step =
@@ -15,10 +15,14 @@ type Step =
   | unload(Truck, Numbers)
   | unload_aboard(Truck, Numbers)  // It leaves out the numbers that would have it refused.
   | close(Truck)
+  | issue
+  | correct(Number)  // The range gets this as its first number.
 
 type Steps = List<Step> where it.size <= 12
 
 data Model {
+  first: Int = 100,
+  issued: Set<Int> = Set.of([100, 101, 102, 103]),
   trucks: List<Truck> = [],
   closed: Set<Truck> = Set(),
   scanned: Set<Int> = Set(),
@@ -46,14 +50,14 @@ fn spans(numbers: [Int]) -> Text {
 }
 
 fn Model.heading(self, truck: Truck?, n: Int, earlier: [Int]) -> Text {
-  if n < 100 { return "outside the customer's ranges" }
+  if n < @first { return "outside the customer's ranges" }
   if earlier.has(n) { return "repeated in this batch" }
   if truck is not none and @holders.get(n) is some(other) and other != truck {
     return "already on shipment {other.id()}"
   }
 
-  if @scanned.has(n) { return "scanned before" }
-  if n > 103 { "never issued, and now withheld" } else { "shipped" }
+  if not @issued.has(n) { return "never issued, and now withheld" }
+  if @scanned.has(n) { "scanned before" } else { "shipped" }
 }
 
 fn Model.scan(edit self, truck: Truck?, numbers: [Int]) -> CommandResult {
@@ -83,7 +87,7 @@ fn Model.scan(edit self, truck: Truck?, numbers: [Int]) -> CommandResult {
     stdout.add("  {scans.size} {heading}{details}\n")
   }
 
-  for n in numbers.filter(each_number => each_number >= 100) {
+  for n in numbers.filter(each_number => each_number >= @first) {
     @scanned.add(n)
     if truck is some(to) and not @holders.has(n) { @holders[n] = to }
   }
@@ -111,6 +115,21 @@ fn Model.close(edit self, truck: Truck) -> CommandResult {
   CommandResult {}
 }
 
+fn Model.issue(edit self) -> CommandResult {
+  var next = @first
+  while @issued.has(next) or @scanned.has(next) { next += 1 }
+  @issued.add(next)
+  CommandResult { stdout: "{next}\n" }
+}
+
+fn Model.trace_number(self, n: Int) -> CommandResult {
+  if n < @first { return refusal("{n} is outside the customer's ranges") }
+  unscanned = if @issued.has(n) { "issued" } else { "untouched" }
+  category = if @scanned.has(n) { "shipped" } else { unscanned }
+  place = if @holders.get(n) is some(truck) { ", on {truck.id()}" } else { "" }
+  CommandResult { stdout: "{n}: {category}{place}\n" }
+}
+
 fn scan_command(truck: Truck?) -> Text {
   if truck is some(to) { "scan acme --shipment {to.name}" } else { "scan acme" }
 }
@@ -132,6 +151,12 @@ fn take_step(edit model: Model, step: Step) {
       expect cartons("unload acme {truck.name}", lines(aboard)) == model.unload(truck, aboard)
     }
     :close(truck) => expect cartons("close acme {truck.name}") == model.close(truck)
+    :issue => expect cartons("issue acme -n 1") == model.issue()
+    :correct(first) => {
+      expect cartons("remove acme {model.first} 999") == CommandResult {}
+      expect cartons("add acme {first} 999") == CommandResult {}
+      model.first = first
+    }
   }
 }
 
@@ -146,12 +171,7 @@ fn compare_lookups(model: Model) {
   }
 
   expect cartons("shipments acme").stdout == listed
-  for n in 100..=105 {
-    unscanned = if n > 103 { "untouched" } else { "issued" }
-    category = if model.scanned.has(n) { "shipped" } else { unscanned }
-    place = if model.holders.get(n) is some(truck) { ", on {truck.id()}" } else { "" }
-    expect cartons("trace acme {n}").stdout == "{n}: {category}{place}\n"
-  }
+  for n in 99..=105 { expect cartons("trace acme {n}") == model.trace_number(n) }
 }
 
 test "the commands match a model of every truck" (steps: Steps) with scenarios {
