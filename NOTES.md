@@ -28,6 +28,8 @@
     were.
 15. Even in a crash, a range is removed whole or not at all.
 16. A batch's summary counts each scan exactly once.
+17. Earlier releases' scans aside, a batch with a number that was untouched at its first recorded scan
+    never exits with 0.
 
 ## Other rules
 - Numbers are unique for each customer, so two customers may supply the same ones.
@@ -53,6 +55,8 @@
 - A number that an earlier batch had is listed as "scanned before", but isn't an error, since a file
   may be recorded twice. With `--shipment`, one that's on another shipment, open or closed, is listed
   as "already on shipment" instead. Those lines come oldest shipment first, above "scanned before".
+- A number that was untouched at its first recorded scan is listed as "never issued, and now withheld"
+  in place of "scanned before", for good. One that was in a reserved or abandoned block then isn't.
 - Only a batch's first scan of one of the customer's numbers is classed by the ledger. Each further
   one counts as "repeated in this batch", and the batch is still recorded.
 - Every scan outside the customer's ranges is counted as outside, and only there. It's then dropped,

@@ -112,6 +112,7 @@ fn examine(ledger: Ledger, number: Serial, is_repeat: Bool, is_taken: Bool) -> F
   if ledger.range_of(number) is none { return :foreign }
   if is_repeat { return :repeated }
   if is_taken { return :taken }
+  if ledger.withheld.has(number) { return :unissued }
   if ledger.has_scan(number) { return :known }
   range = ledger.source_of(number) else return :unissued
   if number >= range.settled { return :reserved }

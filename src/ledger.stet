@@ -15,6 +15,9 @@ pub type Ledger {
   pub readonly allowance: Allowance,
   pub readonly ranges: List<Range>,  // Removed ones stay in place, so a block's index stays right.
   pub readonly shipments: Shipments = shipments.empty,
+
+  // The numbers that were untouched when their first scan was recorded, so we never issued them.
+  pub readonly withheld: SpanSet = SpanSet.new(),
 }
   // No number is in two ranges, unless the earlier one has been removed.
   // allow(slow-guard): ranges are added by hand, so a customer has hundreds at most.
@@ -55,6 +58,8 @@ pub type Ledger {
   claim every method except [record_scans] {
     every n: Serial { @is_scanned(n) == (old self).is_scanned(n) }
   }
+
+  claim every method except [record_scans] { @withheld == old @withheld }
 
   // Nothing makes a spent number usable again, or forgets a scan.
   claim every method {
@@ -117,6 +122,10 @@ pub spec fn Ledger.is_supplied(self, n: Int) -> Bool {
 
 pub spec fn Ledger.is_scanned(self, n: Int) -> Bool {
   any range in @ranges { range.scanned.holds(n) }
+}
+
+pub spec fn Ledger.is_untouched(self, n: Int) -> Bool {
+  not (@is_spent(n) or @is_reserved(n) or @is_scanned(n))
 }
 
 // Whether the dock has seen nothing from `first` up to but not including `end`.
@@ -494,6 +503,16 @@ pub fn Ledger.record_scans(edit self, scans: [Serial]) {
     @is_spent(n) == (old self).is_spent(n) and @is_reserved(n) == (old self).is_reserved(n)
   }
 
+  claim every n: Serial {
+    @withheld.holds(n)
+      == ((old @withheld).holds(n)
+        or (scans.has(n) and @is_supplied(n) and (old self).is_untouched(n)))
+  }
+
+  touched = @touched()
+  @withheld.add_all(
+    scans.filter(number => not touched.has(number) and @range_of(number) is not none)
+  )
   for edit range in @ranges { range.record_scans(scans) }
 }
 

@@ -1,6 +1,6 @@
 // A label that was never issued needs attention each time that it's scanned.
 import server/scenarios { CommandResult }
-import ./scenes { cartons, listing, load, manifest, with_acme }
+import ./scenes { ask, cartons, issuer_in_mid_block, listing, load, manifest, with_acme }
 
 fn flagged(number: Int) -> CommandResult {
   CommandResult { exit_code: 3, stdout: "1 scan\n  1 never issued, and now withheld: {number}\n" }
@@ -33,5 +33,34 @@ test "it stays flagged after the line has passed it, an unloading and a correcti
     }
 
     expect load("T2", [101]) == flagged(101) and manifest("T2") == [101]
+  })
+}
+
+test "a number that was held or abandoned at its first scan is only scanned before" with scenarios {
+  with_acme(() => {
+    issuer = issuer_in_mid_block()
+    expect cartons("scan acme", "108\n113").exit_code == 0
+    if each(true, false) { ask(issuer, 1) }
+    issuer.signal(:kill)
+    _ = cartons("issue acme -n 0")
+    expect cartons("scan acme", "110").exit_code == 0
+    expect cartons("scan acme", "108\n110\n113")
+      == CommandResult { stdout: "3 scans\n  3 scanned before: 108, 110, 113\n" }
+  })
+}
+
+test "a repeat, another truck and a removal still come before the flag" with scenarios {
+  with_acme(() => {
+    expect load("T1", [100, 101]).exit_code == 3 and load("T2", [102]).exit_code == 3
+    expect cartons("remove acme 100 999").exit_code == 0
+      and cartons("add acme 101 999").exit_code == 0
+    expect load("T2", [100, 101, 102, 102]).stdout == """
+      4 scans
+        1 already on shipment T1: 101
+        1 repeated in this batch: 102
+        1 never issued, and now withheld: 102
+        1 outside the customer's ranges: 100
+
+      """
   })
 }
