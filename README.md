@@ -37,6 +37,11 @@ The exit code is 1 for a refusal or a failure, 2 for a wrong command line, and 3
 recorded but some were unreadable, repeated in their batch, already on another shipment, never
 issued, or outside the customer's ranges. A repeat may be two cartons with one label.
 
+A number that was untouched at its first recorded scan is "never issued, and now withheld" each time
+that it's scanned, with exit code 3. It still counts as shipped, and still joins its shipment.
+**Earlier releases didn't record this.** Their scans are flagged if the line hadn't yet passed the
+number when you upgraded. If it had, the ledger usually can't tell, and the number is "scanned before".
+
 ## Correcting a mistyped range
 
 Say that you typed `add acme 1000 99999`, and the customer's letter said 1000 to 9999. Remove the
@@ -120,8 +125,8 @@ is the plant's job. **Don't issue from an old copy of it, and don't delete it.**
 a second machine doesn't know what has gone out since, and nor does the new ledger of a customer
 that's registered again, so either would repeat numbers. If you have to use one, first use up every
 number that may have gone out, by `issue -n K --bulk`, and throw those away. Such a ledger
-has lost the later shipments and removals too. A release from before `remove` calls a ledger damaged
-once this one has saved it, so stop any running issuer before you upgrade.
+has lost the later shipments and removals too. An earlier release calls a ledger damaged once this
+one has saved it, so stop any running issuer before you upgrade.
 
 ## What's proved
 

@@ -17,7 +17,7 @@ pub type Ledger {
   pub readonly shipments: Shipments = shipments.empty,
 
   // The numbers that were untouched when their first scan was recorded, so we never issued them.
-  pub readonly withheld: SpanSet = SpanSet.new(),
+  pub readonly withheld: SpanSet,
 }
   // No number is in two ranges, unless the earlier one has been removed.
   // allow(slow-guard): ranges are added by hand, so a customer has hundreds at most.
@@ -83,7 +83,51 @@ pub type Ledger {
   // No change makes it look like an old copy to a running issuer.
   claim every method { @continues(old self) }
 
-pub Ledger is Bytes { is_saved = true }
+pub Ledger is Bytes {
+  is_saved = true
+  version = 2
+
+  fn upgrade(take old: LedgerV1) -> Ledger {
+    withheld = scanned_ahead(old.ranges)
+    Ledger { allowance: old.allowance, ranges: old.ranges, shipments: old.shipments, withheld }
+  }
+}
+
+// A ledger as releases saved it before it had `withheld`.
+type LedgerV1 { allowance: Allowance, ranges: List<Range>, shipments: Shipments = shipments.empty }
+  // allow(slow-guard): as in Ledger.
+  claim every i in 0..@ranges.size {
+    every j in 0..i {
+      @ranges[j].is_removed
+        or @ranges[i].numbers.end <= @ranges[j].numbers.first
+        or @ranges[j].numbers.end <= @ranges[i].numbers.first
+    }
+  }
+
+  // allow(slow-guard): as in Ledger.
+  claim every i, one in @ranges {
+    every j, other in @ranges {
+      i == j or min(one.next, other.next) <= max(one.settled, other.numbers.first)
+    }
+  }
+
+  claim @ranges.sum(range => range.next - range.settled) <= @allowance
+
+pub LedgerV1 is Bytes
+
+// The scans that neither their own range nor an older one has passed, so they were never issued. A
+// newer range can only have skipped them.
+fn scanned_ahead(ranges: [Range]) -> SpanSet {
+  claim never panics
+
+  var passed = List<Span>(), ahead = List<Span>()
+  for range in ranges {
+    passed.push(range.passed())
+    ahead.extend(range.scanned.without(SpanSet.of(copy passed)).spans)
+  }
+
+  SpanSet.of(ahead)
+}
 
 pub type Refusal =
   | overlaps(Span)
@@ -190,7 +234,7 @@ pub fn Ledger.new(allowance: Allowance) -> Ledger {
   claim result.allowance == allowance and result.ranges.is_empty()
   claim result.has_sound_shipments()
 
-  Ledger { allowance, ranges: [] }
+  Ledger { allowance, ranges: [], withheld: SpanSet.new() }
 }
 
 pub fn Ledger.add_range(edit self, added: Span) {
