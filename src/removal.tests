@@ -89,6 +89,67 @@ test "a removed range's shipped numbers stay in the report and on their trucks" 
   })
 }
 
+test "a correction leaves the wrong labels in sight" with scenarios {
+  with_acme(() => {
+    accept(["customer sol --allowance 50", "add sol 1000 99999"])
+    expect cartons("issue sol -n 5") == CommandResult { stdout: "1000\n1001\n1002\n1003\n1004\n" }
+    expect cartons("scan sol --shipment t1", "1001\n1003\n1006\n") == CommandResult {
+      exit_code: 3,
+      stdout: "3 scans\n  2 shipped\n  1 never issued, and now withheld: 1006\n",
+    }
+
+    accept(["remove sol 1000 99999", "add sol 1003 9999"])
+    expect cartons("scan sol --shipment t1", "1006\n1003\n") == CommandResult {
+      exit_code: 3,
+      stdout: "2 scans\n  1 scanned before: 1003\n  1 never issued, and now withheld: 1006\n",
+    }
+
+    expect cartons("report sol --numbers").stdout == """
+      sol: allowance 50 per crash
+        range 1003-9999: 2 shipped, 1 issued, 0 doubtful, 8994 untouched
+          shipped   1003
+          issued    1004
+          untouched 1005
+          shipped   1006
+          untouched 1007-9999
+        outside the ranges: 1 shipped, 2 issued, 0 doubtful
+          issued    1000
+          shipped   1001
+          issued    1002
+
+      """
+    expect cartons("trace sol 1001")
+      == CommandResult { stdout: "1001: shipped, on T1, outside the ranges\n" }
+    expect cartons("trace sol 1002")
+      == CommandResult { stdout: "1002: issued, outside the ranges\n" }
+    for n in [999, 10000] {
+      expect cartons("trace sol {n}") == refusal("{n} is outside the customer's ranges")
+    }
+
+    expect cartons("scan sol", "1001\n1002\n").stdout
+      == "2 scans\n  2 outside the customer's ranges: 1001-1002\n"
+  })
+}
+
+test "a block that's held or abandoned in a removed range is doubtful outside the ranges"
+    with scenarios {
+  with_acme(() => {
+    issuer_in_mid_block().signal(:kill)
+    if each(true, false) { _ = cartons("issue acme -n 0") }
+    _ = cartons("scan acme", "108")
+    accept(["remove acme 100 999"])
+    expect cartons("report --numbers").stdout == heading + """
+        outside the ranges: 1 shipped, 8 issued, 6 doubtful
+          issued    100-107
+          shipped   108
+          doubtful  109-114
+
+      """
+    expect cartons("trace acme 114").stdout == "114: doubtful, outside the ranges\n"
+    expect cartons("trace acme 115") == refusal("115 is outside the customer's ranges")
+  })
+}
+
 test "a scan outside the ranges is counted only there, even if it's on another truck"
     with scenarios {
   with_acme(() => {
