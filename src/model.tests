@@ -4,6 +4,7 @@ import ./accounting { Account, Category }
 import ./dock { Batch }
 import ./ledger { Ledger }
 import ./numbers { Serial, Span }
+import ./report
 import ./sizing { Pace }
 
 type Few = Int where 1 <= it <= 7
@@ -100,6 +101,30 @@ fn work_shift(edit ledger: Ledger, edit model: Model, shift: Shift) {
   }
 }
 
+// The lines that the report should end with.
+fn Model.outside(self) -> Text {
+  used = numbers_of(Span { first: 0, end: 40 })
+    .filter(n => not @supplies(n) and @category(n) != :untouched)
+  if used.is_empty() { return "" }
+
+  count = [Category.shipped, :issued, :doubtful].map(kind => used.count(n => @category(n) == kind))
+  var text = "  outside the ranges: {count[0]} shipped, {count[1]} issued, {count[2]} doubtful\n"
+  for n in used {
+    alike = used.filter(other => @category(other) == @category(n))
+    if not alike.has(n - 1) { text.add("    {@category(n).name.pad_end(9)} {n}") }
+    if not alike.has(n + 1) {
+      text.add(if alike.has(n - 1) { "-{n}\n" } else { "\n" })
+    }
+  }
+
+  text
+}
+
+fn Model.trace_number(self, n: Int) -> Text? {
+  if @supplies(n) { return "{n}: {@category(n).name}\n" }
+  if @category(n) == :untouched { none } else { "{n}: {@category(n).name}, outside the ranges\n" }
+}
+
 test "the report and the dock match a model of every number" (events: List<Event>) {
   var ledger = Ledger(5), model = Model {}
   add(edit ledger, edit model, Span { first: 20, end: 33 })
@@ -117,12 +142,14 @@ test "the report and the dock match a model of every number" (events: List<Event
     ranges = ledger.ranges.filter(range => not range.is_removed).map(range => range.numbers)
     expect ranges == model.ranges
     pieces = ranges.flat_map(range => Account(ledger).divide(range))
-    outside = accounting.shipped_outside(ledger)
+    printed = report.format("acme", ledger, lists_numbers: true)
+    expect printed[(printed.find_bytes("  outside") else printed.size)..] == model.outside()
     for n in 0..40 {
       reported = pieces.filter(piece => piece.numbers.has(n)).map(piece => piece.category)
       expected: List<Category> = if model.supplies(n) { [model.category(n)] } else { [] }
       expect reported == expected
-      expect outside.has(n) == (model.scanned.has(n) and not model.supplies(n))
+      traced: Text? = report.trace_number(ledger, n) catch _ { none }
+      expect traced == model.trace_number(n)
 
       is_wrong = not model.supplies(n) or model.category(n) == :untouched or model.unissued.has(n)
       expect needs_attention(ledger, n) == is_wrong

@@ -123,11 +123,15 @@ fn Model.issue(edit self) -> CommandResult {
 }
 
 fn Model.trace_number(self, n: Int) -> CommandResult {
-  if n < @first { return refusal("{n} is outside the customer's ranges") }
   unscanned = if @issued.has(n) { "issued" } else { "untouched" }
   category = if @scanned.has(n) { "shipped" } else { unscanned }
+  if n < @first and category == "untouched" {
+    return refusal("{n} is outside the customer's ranges")
+  }
+
   place = if @holders.get(n) is some(truck) { ", on {truck.id()}" } else { "" }
-  CommandResult { stdout: "{n}: {category}{place}\n" }
+  outside = if n < @first { ", outside the ranges" } else { "" }
+  CommandResult { stdout: "{n}: {category}{place}{outside}\n" }
 }
 
 fn scan_command(truck: Truck?) -> Text {
