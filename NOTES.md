@@ -1,9 +1,9 @@
 # Notes
 
 ## Open questions
-- Should a removed range's shipped numbers leave the report too? The ticket takes a removed range out
-  of the report, but rules 6 and 9 keep a scanned number shipped there. For now the range goes, and
-  those numbers stay, on a line of their own.
+- Should a number that's scanned in the issuer's block, before it goes out, be flagged later? It's
+  doubtful then, and not untouched, so its first scan exits with 0 and later ones are "scanned before",
+  even once the issuer has skipped it.
 
 ## Rules that must always hold
 1. No number is issued twice, even if the scans suggest that it went unused, or its range is removed
@@ -30,6 +30,7 @@
 16. A batch's summary counts each scan exactly once.
 17. Earlier releases' scans aside, a batch with a number that was untouched at its first recorded scan
     never exits with 0.
+18. The report has every shipped, issued or doubtful number exactly once, whatever ranges were removed.
 
 ## Other rules
 - Numbers are unique for each customer, so two customers may supply the same ones.
@@ -39,8 +40,9 @@
 - A customer's ranges can't overlap, and are used in the order they were added.
 - A range may be removed however much of it has been used. If a later range has its numbers, each keeps
   its category, and only the untouched ones go out.
-- Shipped numbers that a removal leaves outside the ranges are counted on the report's last line. They
-  stay on their shipments, and can be unloaded, but `scan` and `trace` treat them as outside.
+- Shipped numbers that a removal leaves outside the ranges stay on their shipments, and can be unloaded.
+- A block that's held outside the ranges counts as it would in one, but the report has no line to say
+  that it's held.
 - If an issuer's block is in a removed range, it gives back the rest at its next request, even if those
   numbers have been added again. If no other range has a number then, it has run out.
 - A customer has one issuer at a time. A second waits a second, and is then refused.
@@ -80,5 +82,5 @@
   on that shipment, and gives the first such line's position, counting blank ones, and what it has.
 - `scan --check` answers for the ledger as it is then, and holds no number for the load that follows.
   It doesn't try the disk, so it can't foresee a save that fails.
-- `trace` refuses a number outside the ranges. What isn't a number of up to 18 digits is a wrong
-  command line.
+- `trace` refuses an untouched number outside the ranges. What isn't a number of up to 18 digits is a
+  wrong command line.

@@ -57,10 +57,12 @@ A running issuer carries on, and takes no more numbers from the removed range. *
 numbers left, run both commands between two cartons,** since an issuer that's asked for a number when
 there's none exits with 1.
 
-A removed range leaves the report, and `scan` and `trace` treat its numbers as outside the ranges. But a
-scanned number stays shipped, and on its truck. Until a range has it again, the report counts it on a
-last line, such as `outside the ranges: 2 shipped`, and `--numbers` lists it. If that line is still there
-after the correction, the dock has scanned numbers that the customer never gave you.
+A removed range leaves the report, and `scan` treats its numbers as outside the ranges. But those that
+were used stay in sight, and a scanned one stays on its truck. Until a range has them again, the report
+counts them on a last line, such as `outside the ranges: 1 shipped, 2 issued, 0 doubtful`, and
+`--numbers` lists them. `trace` answers for them too, as in `1001: shipped, on T1, outside the ranges`.
+If that line is still there after the correction, cartons may have numbers that the customer never
+gave you.
 
 ## Shipments
 

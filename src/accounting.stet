@@ -147,27 +147,26 @@ fn Account.stretch_from(self, at: Serial, limit: Bound) -> (Category, Bound) {
   (if is_passed { :issued } else { :untouched }, end)
 }
 
-// The scanned numbers that a removal has left in no range. They're still shipped.
-pub fn shipped_outside(ledger: Ledger) -> SpanSet {
+// The shipped, issued and doubtful numbers that a removal has left in no range.
+pub fn used_outside(ledger: Ledger) -> SpanSet {
   claim every n: Serial {
-    result.holds(n) == (ledger.is_scanned(n) and not ledger.is_supplied(n))
+    result.holds(n) == (category_of(ledger, n) != :untouched and not ledger.is_supplied(n))
   }
 
-  var scans = List<Span>(), supplied = List<Span>()
+  var used = List<Span>(), supplied = List<Span>()
   for at, range in ledger.ranges {
     invariant every n: Int {
-      cover(scans, n)
-        == any done in ledger.ranges[..at] { done.is_removed and done.scanned.holds(n) }
+      cover(used, n) == any done in ledger.ranges[..at] { done.is_removed and done.has_touched(n) }
     }
 
     invariant every n: Int {
       cover(supplied, n) == any done in ledger.ranges[..at] { done.supplies(n) }
     }
 
-    if range.is_removed { scans.extend(range.scanned.spans) } else { supplied.push(range.numbers) }
+    if range.is_removed { used.append(range.touched()) } else { supplied.push(range.numbers) }
   }
 
-  SpanSet.of(scans).without(SpanSet.of(supplied))
+  SpanSet.of(used).without(SpanSet.of(supplied))
 }
 
 pub fn total(pieces: [Piece], category: Category) -> Int {

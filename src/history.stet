@@ -240,7 +240,7 @@ pub proof fn report_is_true(history: History, range: Range, piece: Piece, n: Ser
 pub proof fn trucks_share_no_carton(history: History, one: Id, other: Id, n: Serial) {
   require history.ledger.shipments.is_on(one, n)
   claim one == other or not history.ledger.shipments.is_on(other, n)
-  claim history.ledger.is_supplied(n) or accounting.shipped_outside(history.ledger).holds(n)
+  claim history.ledger.is_supplied(n) or accounting.used_outside(history.ledger).holds(n)
 }
 
 // A number counts as issued if it was never in doubt, or there's a scan above it in its block.

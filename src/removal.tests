@@ -50,13 +50,15 @@ test "a removed range isn't issued from, and its numbers are outside the ranges"
     _ = cartons("issue acme -n 2")
     accept(["remove acme 100 999"])
     expect cartons("issue acme -n 1").stdout == "50\n"
-    expect cartons("trace acme 100") == refusal("100 is outside the customer's ranges")
+    expect cartons("trace acme 100").stdout == "100: issued, outside the ranges\n"
+    expect cartons("trace acme 102") == refusal("102 is outside the customer's ranges")
     expect load("T1", [100])
       == CommandResult { exit_code: 3, stdout: "1 scan\n  1 outside the customer's ranges: 100\n" }
     expect manifest("T1").is_empty()
     expect cartons("report").stdout == heading + """
         range 50-59: 0 shipped, 1 issued, 0 doubtful, 9 untouched
         range 1-9: 0 shipped, 0 issued, 0 doubtful, 9 untouched
+        outside the ranges: 0 shipped, 2 issued, 0 doubtful
 
       """
   })
@@ -76,14 +78,17 @@ test "a removed range's shipped numbers stay in the report and on their trucks" 
     _ = cartons("issue acme -n 5")
     expect load("T1", [100, 101]).exit_code == 0 and load("T2", [103]).exit_code == 0
     accept(["close acme T1", "remove acme 100 999"])
-    expect cartons("report").stdout == heading + "  outside the ranges: 3 shipped\n"
+    expect cartons("report").stdout
+      == heading + "  outside the ranges: 3 shipped, 2 issued, 0 doubtful\n"
     expect manifest("T1") == [100, 101]
     expect cartons("unload acme T2", "103").stdout == "1 unloaded\n"
     expect load("T3", [100, 103]).exit_code == 3 and manifest("T3").is_empty()
     expect cartons("report --numbers").stdout == heading + """
-        outside the ranges: 3 shipped
+        outside the ranges: 3 shipped, 2 issued, 0 doubtful
           shipped   100-101
+          issued    102
           shipped   103
+          issued    104
 
       """
   })
@@ -209,7 +214,7 @@ test "numbers that are added again keep their categories, and none goes out twic
     expect listing()
       == "issued 98-99, shipped 100, issued 101-107, shipped 108, doubtful 109-114, "
         + "issued 115, shipped 116, issued 117, untouched 118-499, "
-        + "outside the ranges: 1 shipped, shipped 900"
+        + "outside the ranges: 1 shipped, 0 issued, 0 doubtful, shipped 900"
   })
 }
 
@@ -246,6 +251,8 @@ test "a range is corrected under a running issuer, and no number is wasted" with
           issued    100-106
           doubtful  107-111
           (107-111 is held by an issuer that's running or was killed)
+        outside the ranges: 0 shipped, 0 issued, 3 doubtful
+          doubtful  112-114
 
       """)
     ask(issuer, 5)

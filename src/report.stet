@@ -14,14 +14,13 @@ pub fn format(customer: Str, ledger: Ledger, lists_numbers: Bool) -> Text {
     text.add(format_held(ledger, range.numbers))
   }
 
-  text.add(format_outside(accounting.shipped_outside(ledger), lists_numbers))
+  text.add(format_outside(account, accounting.used_outside(ledger), lists_numbers))
   text
 }
 
 fn format_range(account: Account, range: Span, lists_numbers: Bool) -> Text {
   pieces = account.divide(range)
-  totals = Category.all.map(category => "{accounting.total(pieces, category)} {category.name}")
-  var text = "  range {range.label()}: {totals.join(", ")}\n"
+  var text = "  range {range.label()}: {totals(pieces, Category.all)}\n"
   if lists_numbers { text.add(list_pieces(pieces)) }
   text
 }
@@ -34,12 +33,16 @@ fn format_held(ledger: Ledger, range: Span) -> Text {
     .join("")
 }
 
-fn format_outside(shipped: SpanSet, lists_numbers: Bool) -> Text {
-  if shipped.spans.is_empty() { return "" }
-  pieces = shipped.spans.map(numbers => Piece { numbers, category: :shipped })
-  var text = "  outside the ranges: {accounting.total(pieces, :shipped)} shipped\n"
+fn format_outside(account: Account, used: SpanSet, lists_numbers: Bool) -> Text {
+  if used.spans.is_empty() { return "" }
+  pieces = used.spans.flat_map(span => account.divide(span))
+  var text = "  outside the ranges: {totals(pieces, [:shipped, :issued, :doubtful])}\n"
   if lists_numbers { text.add(list_pieces(pieces)) }
   text
+}
+
+fn totals(pieces: [Piece], categories: [Category]) -> Text {
+  categories.map(category => "{accounting.total(pieces, category)} {category.name}").join(", ")
 }
 
 fn list_pieces(pieces: [Piece]) -> Text {
@@ -68,12 +71,16 @@ pub fn manifest(shipments: Shipments, id: Id) -> Text {
 }
 
 pub fn trace_number(ledger: Ledger, number: Serial) -> Text {
-  if ledger.range_of(number) is none {
+  category = Account(ledger).category_at(number)
+  is_outside = ledger.range_of(number) is none
+  if is_outside and category is :untouched {
     fail error.other("{number} is outside the customer's ranges")
   }
 
-  place = if ledger.shipments.holder_of(number) is some(holder) { ", on {holder.id}" } else { "" }
-  "{number}: {Account(ledger).category_at(number).name}{place}\n"
+  var text = "{number}: {category.name}"
+  if ledger.shipments.holder_of(number) is some(holder) { text.add(", on {holder.id}") }
+  if is_outside { text.add(", outside the ranges") }
+  "{text}\n"
 }
 
 // `with_noun` would put commas in the count.

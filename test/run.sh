@@ -51,8 +51,9 @@ cartons report > out
 diff - out <<END
 acme: allowance 5000 per crash
   range 0-899999: 450000 shipped, 449999 issued, 0 doubtful, 1 untouched
-  outside the ranges: 50000 shipped
+  outside the ranges: 50000 shipped, 50002 issued, 0 doubtful
 END
+test "$(cartons trace acme 999999)" = "999999: shipped, on T2, outside the ranges"
 
 cartons add acme 900000 1999999
 test "$(cartons issue acme -n 2 | paste -sd,)" = "0,1000002"
