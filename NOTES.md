@@ -78,9 +78,10 @@
 - Every number of a batch that's in the customer's ranges and on no other shipment joins, even one
   that was never issued, or was scanned before.
 - A batch for a closed shipment is refused even if it's empty, and its scans aren't recorded.
+- A damaged ledger is refused before `scan` or `unload` waits for input, as an unknown customer is.
 - `unload` counts each number once. It's refused as a whole if a line that isn't blank is not a number
   on that shipment, and gives the first such line's position, counting blank ones, and what it has.
-- `scan --check` answers for the ledger as it is then, and holds no number for the load that follows.
-  It doesn't try the disk, so it can't foresee a save that fails.
+- `scan --check` answers for the ledger as it is when its input ends, and holds no number for the load
+  that follows. It doesn't try the disk, so it can't foresee a save that fails.
 - `trace` refuses an untouched number outside the ranges. What isn't a number of up to 18 digits is a
   wrong command line.

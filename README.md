@@ -93,6 +93,9 @@ no shipment, and one that's on a shipment already is only "scanned before".
 | `manifest NAME ID` | prints a shipment's numbers, lowest first |
 | `trace NAME NUMBER` | prints a number's category and shipment, as in `1002: shipped, on T2` |
 
+`scan` and `unload` refuse an unknown customer or a closed shipment at once, without waiting for input,
+and so does `unload` an unknown shipment. One that's closed while they wait is refused at the end.
+
 An ID has 1 to 40 ASCII letters, digits and hyphens, and doesn't begin with a hyphen. Case doesn't
 matter.
 

@@ -8,7 +8,7 @@ import ./issuer
 import ./ledger { Allowance, Ledger }
 import ./numbers { Serial, Span }
 import ./report
-import ./shipments { Id, TypedId, to_id }
+import ./shipments { Id, Shipments, TypedId, to_id }
 import ./store { Customer, Store }
 
 // There's no other way to write a ledger.
@@ -100,9 +100,14 @@ fn issue(store: Store, options: IssueOptions) {
   if received is some(signal) { Signals.exit_with_signal(signal) }
 }
 
-fn read_batch(file: Path?) -> Batch {
+// The input may be a hand scanner, so `check` can refuse before any carton has been scanned. That
+// takes no lock, and the ledger may have changed by the time that the input ends.
+fn read_batch<E>(store: Store, file: Path?, check: fn(Shipments) fails E) -> Batch {
+  input = io.reader_or_stdin(file)
+  check(store.load().shipments)
+
   var batch = Batch.new()
-  io.reader_or_stdin(file).each_line(line => batch.add_line(line))
+  input.each_line(line => batch.add_line(line))
   batch
 }
 
@@ -126,7 +131,10 @@ fn record_scans(store: Store, file: Path?, options: ScanOptions) -> u8 {
   claim Store.change.calls.size <= if options.check { 0 } else { 1 }
 
   shipment = options.shipment.map(typed => to_id(typed))
-  batch = read_batch(file)
+  batch = read_batch(store, file, trucks => {
+    if shipment is some(id) { trucks.check_not_closed(id) }
+  })
+
   before = if options.check {
     var unsaved = store.load()
     batch.record(edit unsaved, shipment)
@@ -143,7 +151,7 @@ fn record_scans(store: Store, file: Path?, options: ScanOptions) -> u8 {
 fn unload(store: Store, id: Id, file: Path?) {
   claim Store.change.calls.size <= 1
 
-  batch = read_batch(file)
+  batch = read_batch(store, file, trucks => { _ = trucks.find_open(id) })
   count = store.change((edit ledger) => batch.unload(edit ledger, id))
   print("{count} unloaded\n")
 }

@@ -128,6 +128,13 @@ pub fn Shipments.find_open(self, id: Id) -> Size {
   at
 }
 
+// An unknown shipment passes, since its first batch creates it.
+pub fn Shipments.check_not_closed(self, id: Id) {
+  claim fails == @is_closed(id)
+
+  if @all.any(shipment => shipment.id == id and shipment.is_closed) { fail Refusal.closed(id) }
+}
+
 pub fn Shipments.holder_of(self, number: Serial) -> read Shipment? {
   @all.first_where(shipment => shipment.cartons.has(number))
 }
