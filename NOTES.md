@@ -71,6 +71,8 @@
   ahead of it at its next request, since it then takes a new block.
 - A running issuer stops if the ledger has lost its reservation, its place while it was idle, or any
   range, removal, spent number or scan that the issuer has read there.
+- However slowly a command runs, it answers from one saved state of a customer's ledger, and never fails
+  because another has saved meanwhile.
 - Counts never have commas.
 - A shipment belongs to one customer, so two customers may use the same ID. It can't be renamed,
   removed or opened again.

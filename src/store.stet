@@ -36,9 +36,13 @@ pub fn Store.list(data: Path) -> List<Store> {
 
 fn Store.path(self) -> Path { "{@folder}/ledger" }
 
-pub fn Store.load(self) -> Ledger {
-  @decode(io.read(@path()) catch io.Error { reason: :missing, .. } { fail @unknown() })
+// A save makes a new file, so an open one stays as it was however slowly it's read. `io.read` would
+// start over at each save, and in the end give up.
+fn Store.open(self) -> io.File {
+  io.open(@path()) catch io.Error { reason: :missing, .. } { fail @unknown() }
 }
+
+pub fn Store.load(self) -> Ledger { @decode(@open().read_all()) }
 
 // A ledger as it was read. Its file is kept open so that no later one can get the same inode.
 pub type Snapshot { pub readonly ledger: Ledger, file: io.File, identity: unix.Metadata }
@@ -48,7 +52,7 @@ pub fn Store.snapshot(self) -> Snapshot {
     last Store.decode returned ledger and result.ledger == ledger
   }
 
-  file = io.open(@path()) catch io.Error { reason: :missing, .. } { fail @unknown() }
+  file = @open()
   Snapshot { ledger: @decode(file.read_all()), identity: file_details.metadata_of(file), file }
 }
 
