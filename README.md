@@ -150,6 +150,7 @@ src/history.stet runs the real ledger and block code through them.
   a doubtful one is still reserved or was left by a crash or a failed write.
 - A number that the report calls issued did go out, unless the dock has ever scanned a number in a
   reserved or abandoned block that hadn't been handed out.
+- A number that the ledger has flagged as never issued has been scanned, and never goes out.
 - No number is on two shipments, and each that's on one is shipped in the report.
 - A closed shipment never changes.
 - Adding or removing a range changes no number's category.
@@ -158,6 +159,8 @@ src/history.stet runs the real ledger and block code through them.
 
 - No command makes a spent number usable again or forgets a scan. Only the issuer opens or ends a
   reservation, and registering a customer never replaces a ledger.
+- A scan that finds a number untouched flags it in the ledger as never issued. No command flags any
+  other number, or takes a flag away.
 - A ledger's allowance is the last one that it accepted, and it supplies just the numbers of the ranges
   that were added and haven't been removed.
 - A removal is accepted if it names one whole range that's still there, and refused otherwise. It leaves
@@ -165,7 +168,8 @@ src/history.stet runs the real ledger and block code through them.
   an old ledger.
 - A saved ledger reads back as the same ledger.
 - The report divides a range with no gap or overlap, and the four totals add up to the range's size.
-- The numbers that the report has outside the ranges are just the scanned ones that no range has.
+- The numbers that the report has outside the ranges are just the shipped, issued and doubtful ones that
+  no range has. So a number in those categories is in just one range, or else once outside them.
 
 **Of the issuer.**
 
@@ -185,6 +189,7 @@ src/history.stet runs the real ledger and block code through them.
 **Of the dock.**
 
 - A batch that has one of the customer's numbers twice never exits with 0.
+- Nor does one that has an untouched number, or one that the ledger has flagged as never issued.
 - A batch for one shipment that has a number from another never exits with 0. This is proved while the
   number is in the customer's ranges. One that a removal has left outside them gives exit code 3, like
   any scan outside the ranges, but that's only tested.
@@ -223,6 +228,10 @@ src/history.stet runs the real ledger and block code through them.
 - That a batch's scans and its loading, or an unloading, survive a crash whole or not at all, that
   docks can work at once, that a refusal changes nothing, and that `--check` answers as recording
   would. src/trucks.tests compares the shipment commands' output with a plain model's.
+- That a summary counts each scan exactly once, what `trace` answers, and that a refusal that needs no
+  scans doesn't wait for them.
+- Which of an earlier release's scans are flagged as never issued.
+- That a command that runs slowly still answers while an issuer saves. test/slow_readers.py tries that.
 - That a removal survives a crash whole or not at all, that the line carries on through one, and that
   ranges are used in the order they were added.
 - That `main` passes on the options and the exit code.

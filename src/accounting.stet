@@ -169,6 +169,14 @@ pub fn used_outside(ledger: Ledger) -> SpanSet {
   SpanSet.of(used).without(SpanSet.of(supplied))
 }
 
+// The report divides each range, and each span outside them. Just one of those has a used number.
+pub proof fn has_one_place(ledger: Ledger, n: Serial) {
+  require category_of(ledger, n) != :untouched
+  claim ledger.ranges.count(range => range.supplies(n))
+      + used_outside(ledger).spans.count(span => span.has(n))
+    == 1
+}
+
 pub fn total(pieces: [Piece], category: Category) -> Int {
   pieces.sum(piece => if piece.category == category { piece.numbers.size() } else { 0 })
 }

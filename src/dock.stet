@@ -108,6 +108,7 @@ table Finding | heading: Str                                 | is_listed: Bool |
 fn examine(ledger: Ledger, number: Serial, is_repeat: Bool, is_taken: Bool) -> Finding {
   claim (result == :repeated) == (is_repeat and ledger.is_supplied(number))
   claim (result == :taken) == (is_taken and not is_repeat and ledger.is_supplied(number))
+  claim if is_unissued(ledger, number) { result.needs_attention }
 
   if ledger.range_of(number) is none { return :foreign }
   if is_repeat { return :repeated }
@@ -117,6 +118,15 @@ fn examine(ledger: Ledger, number: Serial, is_repeat: Bool, is_taken: Bool) -> F
   range = ledger.source_of(number) else return :unissued
   if number >= range.settled { return :reserved }
   if range.abandoned.has(number) { :recovered } else { :ordinary }
+}
+
+// Whether a number was untouched at its first recorded scan, or still is.
+spec fn is_unissued(ledger: Ledger, n: Int) -> Bool {
+  ledger.withheld.holds(n) or ledger.is_untouched(n)
+}
+
+pub spec fn has_unissued(scans: [Serial], ledger: Ledger) -> Bool {
+  any n in scans { is_unissued(ledger, n) }
 }
 
 // Whether one of the customer's numbers is among the scans twice.
@@ -137,6 +147,7 @@ pub data Summary { text: Text, needs_attention: Bool }
 pub fn Batch.summarize(self, ledger: Ledger, shipment: Id?) -> Summary {
   claim if has_repeat(@numbers, ledger) { result.needs_attention }
   claim if has_taken(@numbers, ledger, shipment) { result.needs_attention }
+  claim if has_unissued(@numbers, ledger) { result.needs_attention }
 
   sorted = @numbers.sorted()
   taken = if shipment is some(id) { ledger.shipments.elsewhere(id, sorted) } else { Set<Serial>() }
@@ -148,6 +159,12 @@ pub fn Batch.summarize(self, ledger: Ledger, shipment: Id?) -> Summary {
 
     invariant every n in sorted[..at] {
       if taken.has(n) and ledger.is_supplied(n) { found.has(:taken) or found.has(:repeated) }
+    }
+
+    invariant every n in sorted[..at] {
+      if is_unissued(ledger, n) {
+        found.has(:unissued) or found.has(:foreign) or found.has(:repeated) or found.has(:taken)
+      }
     }
 
     is_repeat = at > 0 and sorted[at - 1] == number

@@ -97,6 +97,11 @@ pub type History {
     if @ledger.is_scanned(n) and share_block(@ledger, n, n) { @sent.has(n) }
   }
 
+  // A number that's flagged as never issued really wasn't, and never will be.
+  claim every n: Serial {
+    if @ledger.withheld.holds(n) { @ledger.is_scanned(n) and not @sent.has(n) }
+  }
+
   // No number is on two shipments or on one without its scan, and a closed shipment never changes.
   claim @ledger.has_sound_shipments()
   claim every method { @ledger.shipments.keeps_closed(old @ledger.shipments) }

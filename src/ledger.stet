@@ -59,7 +59,9 @@ pub type Ledger {
     every n: Serial { @is_scanned(n) == (old self).is_scanned(n) }
   }
 
+  // A number is withheld for good if its first scan finds it untouched, and otherwise never.
   claim every method except [record_scans] { @withheld == old @withheld }
+  claim every method { @has_withheld_since(old self) }
 
   // Nothing makes a spent number usable again, or forgets a scan.
   claim every method {
@@ -217,6 +219,13 @@ pub spec fn Ledger.follows(self, earlier: Ledger) -> Bool {
   }
 }
 
+pub spec fn Ledger.has_withheld_since(self, earlier: Ledger) -> Bool {
+  every n: Serial {
+    @withheld.holds(n)
+      == (earlier.withheld.holds(n) or (earlier.is_untouched(n) and @is_scanned(n)))
+  }
+}
+
 // Whether no number is on two shipments, and each one that's on a shipment has been scanned.
 pub spec fn Ledger.has_sound_shipments(self) -> Bool {
   @shipments.are_apart() and every n: Serial {
@@ -232,7 +241,7 @@ spec fn has_same_doubts(was: Ledger, now: Ledger) -> Bool {
 
 pub fn Ledger.new(allowance: Allowance) -> Ledger {
   claim result.allowance == allowance and result.ranges.is_empty()
-  claim result.has_sound_shipments()
+  claim result.has_sound_shipments() and result.withheld.spans.is_empty()
 
   Ledger { allowance, ranges: [], withheld: SpanSet.new() }
 }
@@ -545,12 +554,6 @@ pub fn Ledger.record_scans(edit self, scans: [Serial]) {
   // Scans never free a number, whatever they suggest.
   claim every n: Serial {
     @is_spent(n) == (old self).is_spent(n) and @is_reserved(n) == (old self).is_reserved(n)
-  }
-
-  claim every n: Serial {
-    @withheld.holds(n)
-      == ((old @withheld).holds(n)
-        or (scans.has(n) and @is_supplied(n) and (old self).is_untouched(n)))
   }
 
   touched = @touched()
