@@ -104,6 +104,9 @@ second, and a line with an allowance of 50 gets over 200 numbers a second. The l
 turns to save, so docks that record batches with no pause between them slow it down. Three of those
 left it 70 a second. slow/thousand_trucks.py times this size, with docks that pause.
 
+A command that only reads waits for nobody, and answers from one saved state however slowly it runs. One
+that saves waits for its turn, and if it's very slow, that may be until the issuer pauses.
+
 ## How it works
 
 The issuer saves a block of numbers to the disk, and then hands them out from memory. It times the
