@@ -174,7 +174,11 @@ pub fn Batch.summarize(self, ledger: Ledger, shipment: Id?) -> Summary {
 
   var summary = Summary { text: "{report.counted(sorted.size, "scan")}\n", needs_attention: false }
 
-  for finding in Finding.all {
+  for at, finding in Finding.all {
+    invariant every listed in Finding.all[..at] {
+      if found.has(listed) and listed.needs_attention { summary.needs_attention }
+    }
+
     scans = found.get(finding) else continue
     if finding is :taken {
       summary.text.add(list_taken(ledger.shipments, Set.of(scans)))
