@@ -241,11 +241,12 @@ pub proof fn report_is_true(history: History, range: Range, piece: Piece, n: Ser
   if piece.category == :issued { issued_is_vouched_for(history.ledger, n) }
 }
 
-// Two trucks never have the same carton, and each that's on a truck has a place in the report.
+// Two trucks never have the same carton, and each that's on a truck is shipped in the report.
 pub proof fn trucks_share_no_carton(history: History, one: Id, other: Id, n: Serial) {
   require history.ledger.shipments.is_on(one, n)
   claim one == other or not history.ledger.shipments.is_on(other, n)
   claim history.ledger.is_supplied(n) or accounting.used_outside(history.ledger).holds(n)
+  claim accounting.category_of(history.ledger, n) == :shipped
 }
 
 // A number counts as issued if it was never in doubt, or there's a scan above it in its block.
