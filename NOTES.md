@@ -1,36 +1,28 @@
 # Notes
 
-## Open questions
-- Should a number that's scanned in the issuer's block, before it goes out, be flagged later? It's
-  doubtful then, and not untouched, so its first scan exits with 0 and later ones are "scanned before",
-  even once the issuer has skipped it.
-
 ## Rules that must always hold
 1. No number is issued twice, even if the scans suggest that it went unused, or its range is removed
    and added again.
 2. No number is handed out until its reservation is safe on the disk.
-3. One crash wastes no more of a customer's numbers than that customer allows. With `--bulk`, or a
-   line that sends requests ahead of its need, this leaves out those written and never used.
-4. The report puts every number of a range in exactly one category, and it's the right one.
+3. Neither one crash, nor a run with `-n` whose output is all lost, costs a customer more numbers than
+   its allowance. With `--bulk`, or a line that sends requests ahead of its need, this leaves out
+   those written and never used.
+4. The report has each number of a range, and each shipped, issued or doubtful one outside the
+   ranges, exactly once and in the right category.
 5. Every number that's issued comes from one of the ranges that its customer has at the time.
 6. Once a number is recorded as scanned at the dock, it stays shipped and isn't handed out.
-7. Without `--bulk`, a run with `-n` never costs a customer more numbers than its allowance, even if
-   all of its output is lost.
-8. A batch that has one of the customer's numbers twice never exits with 0.
+7. A batch never exits with 0 if it has one of the customer's numbers twice, if it's for one shipment
+   and has a number from another, or if it has a number that was untouched at its first recorded scan.
+   The last of those leaves out the scans of earlier releases.
+8. A batch's summary counts each scan exactly once.
 9. No number is ever on two of a customer's shipments, and every number on a shipment is shipped in
    the report.
-10. A batch for one shipment that has a number from another never exits with 0.
-11. A closed shipment never changes.
-12. Even in a crash, a batch's scans and its loading are saved together or not at all, and so is an
-    unloading.
-13. `scan --check` changes nothing, and nor does a refused `scan`, `unload`, `close` or `remove`.
-14. A removal leaves the customer's other ranges, their order and their part of the report as they
+10. A closed shipment never changes.
+11. Even in a crash, a batch's scans and its loading are saved together or not at all. An unloading or
+    a range's removal is also saved whole or not at all.
+12. `scan --check` changes nothing, and nor does a refused `scan`, `unload`, `close` or `remove`.
+13. A removal leaves the customer's other ranges, their order and their part of the report as they
     were.
-15. Even in a crash, a range is removed whole or not at all.
-16. A batch's summary counts each scan exactly once.
-17. Earlier releases' scans aside, a batch with a number that was untouched at its first recorded scan
-    never exits with 0.
-18. The report has every shipped, issued or doubtful number exactly once, whatever ranges were removed.
 
 ## Other rules
 - Numbers are unique for each customer, so two customers may supply the same ones.
@@ -58,7 +50,8 @@
   may be recorded twice. With `--shipment`, one that's on another shipment, open or closed, is listed
   as "already on shipment" instead. Those lines come oldest shipment first, above "scanned before".
 - A number that was untouched at its first recorded scan is listed as "never issued, and now withheld"
-  in place of "scanned before", for good. One that was in a reserved or abandoned block then isn't.
+  in place of "scanned before", for good. One that was in a reserved or abandoned block then never
+  is, even once the issuer has skipped it.
 - Only a batch's first scan of one of the customer's numbers is classed by the ledger. Each further
   one counts as "repeated in this batch", and the batch is still recorded.
 - Every scan outside the customer's ranges is counted as outside, and only there. It's then dropped,
