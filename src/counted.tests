@@ -1,10 +1,9 @@
 // What a run with `-n` can cost a customer.
-import server/scenarios {
-  CommandResult, power_loss, read_file_bytes, set_disk_fault, start_command, wait,
-}
+import server/scenarios { CommandResult, power_loss, set_disk_fault, start_command, wait }
 import ./accounting
 import ./scenes {
   cartons, issuer_in_mid_block, listing, numbers_in, refusal, saved_ledger, with_acme,
+  without_change,
 }
 
 test "a printer that dies doesn't cost more than the allowance" with scenarios {
@@ -38,10 +37,10 @@ test "a refused count leaves another issuer's block alone, even a dead one's" wi
   with_acme(() => {
     issuer = issuer_in_mid_block()
     if each(true, false) { issuer.signal(:kill) }
-    before = read_file_bytes("plant/acme/ledger")
-    expect cartons("issue acme -n 9")
-      == refusal("a run of 9 could waste more than the allowance of 8, so it needs --bulk")
-    expect read_file_bytes("plant/acme/ledger") == before
+    without_change(() => {
+      expect cartons("issue acme -n 9")
+        == refusal("a run of 9 could waste more than the allowance of 8, so it needs --bulk")
+    })
   })
 }
 

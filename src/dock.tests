@@ -1,7 +1,7 @@
-import server/scenarios {
-  CommandResult, check_all_or_nothing, check_concurrent, read_file_bytes, write_file,
+import server/scenarios { CommandResult, check_all_or_nothing, check_concurrent, write_file }
+import ./scenes {
+  ask, cartons, issuer_in_mid_block, ledger_bytes, listing, numbers_in, replace_ledger, with_acme,
 }
-import ./scenes { ask, cartons, issuer_in_mid_block, listing, numbers_in, with_acme }
 
 test "scans account for an abandoned block, and free none of it" with scenarios {
   with_acme(() => {
@@ -118,10 +118,10 @@ test "repeats add their own line to a summary, and change nothing else" (
       if number >= 100 and plain.has(number) { repeats += 1 } else { plain.push(number) }
     }
 
-    before = read_file_bytes("plant/acme/ledger") else panic("acme has a ledger")
+    before = ledger_bytes()
     expected = scan(plain)
     expected_listing = listing()
-    write_file("plant/acme/ledger", before)
+    replace_ledger(before)
 
     scanned = scan(batch)
     expect scanned.exit_code == if repeats > 0 { 3 } else { expected.exit_code }

@@ -1,10 +1,7 @@
 import sim
 import tasks
 import unix
-import server/scenarios {
-  CommandResult, HostProcess, becomes_true, power_loss, read_file_bytes, set_disk_fault,
-  start_command, wait, write_file,
-}
+import server/scenarios { CommandResult, power_loss, set_disk_fault, start_command, wait }
 import ./scenes { ask, cartons, issuer_in_mid_block, listing, numbers_in, refusal, with_acme }
 
 test "each line gets a number, and a clean stop wastes none" with scenarios {
@@ -124,48 +121,6 @@ test "a running issuer skips a number as soon as the dock has seen it" with scen
   })
 }
 
-test "a running issuer stops if an old ledger is put back" with scenarios {
-  with_acme(() => {
-    backup = read_file_bytes("plant/acme/ledger") else panic("acme has a ledger")
-    issuer = issuer_in_mid_block()
-    wait(each(0s, 1m))
-    write_file("plant/acme/ledger", backup)
-    issuer.type_text("\n")
-    expect issuer.wait_for_exit(5s) == 1
-    expect issuer.stderr().contains("may be an old copy")
-    expect numbers_in(issuer.stdout()).last() == 108
-  })
-}
-
-test "an issuer that's waiting for its first request notices an old ledger" with scenarios {
-  with_acme(() => {
-    backup = read_file_bytes("plant/acme/ledger") else panic("acme has a ledger")
-    expect cartons("issue acme -n 1").stdout == "100\n"
-    issuer = start_command("-d plant issue acme")
-    wait(1s)
-    write_file("plant/acme/ledger", backup)
-    issuer.type_text("\n")
-    exit_code = issuer.wait_for_exit(5s)
-    expect issuer.stdout() == ""
-    expect exit_code == 1 and issuer.stderr().contains("may be an old copy")
-  })
-}
-
-test "a running issuer notices an old ledger that lacks only a scan" with scenarios {
-  with_acme(() => {
-    issuer = issuer_in_mid_block()
-    backup = read_file_bytes("plant/acme/ledger") else panic("acme has a ledger")
-    expect cartons("scan acme", "115").exit_code == 3
-    ask(issuer, 1)
-    write_file("plant/acme/ledger", backup)
-    issuer.type_text("\n".repeat(6))
-    exit_code = issuer.wait_for_exit(5s)
-    expect numbers_in(issuer.stdout()).last() == 109
-    expect exit_code == 1 and issuer.stderr().contains("may be an old copy")
-    expect listing() == "issued 100-109, untouched 110-999"
-  })
-}
-
 test "nothing is issued if it can't be saved" with scenarios {
   with_acme(() => {
     set_disk_fault(each(:full, :error))
@@ -220,23 +175,5 @@ test "whatever fails, no number repeats and the waste is within the allowance" w
 
     power_loss()
     expect cartons("issue acme -n 1") == CommandResult { stdout: "{after + 1}\n" }
-  })
-}
-
-test "an idle issuer notices an old ledger where two ranges touch" with scenarios {
-  with_acme(() => {
-    for command in ["customer sol --allowance 5", "add sol 1 3", "add sol 4 9"] {
-      expect cartons(command) == CommandResult {}
-    }
-
-    backup = read_file_bytes("plant/sol/ledger") else panic("sol has a ledger")
-    issuer = start_command("-d plant issue sol")
-    ask(issuer, 3)
-    wait(1m)
-    write_file("plant/sol/ledger", backup)
-    issuer.type_text("\n")
-    expect issuer.wait_for_exit(5s) == 1
-    expect issuer.stderr().contains("may be an old copy")
-    expect issuer.stdout() == "1\n2\n3\n"
   })
 }

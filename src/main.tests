@@ -1,10 +1,9 @@
 // These tests run the real main on a simulated machine.
 import codec
-import server/scenarios {
-  CommandResult, check_all_or_nothing, check_concurrent, main_host, read_file_bytes, run_command,
-  write_file,
+import server/scenarios { CommandResult, check_all_or_nothing, check_concurrent, main_host }
+import ./scenes {
+  cartons, ledger_bytes, listing, load, manifest, refusal, replace_ledger, with_acme,
 }
-import ./scenes { cartons, listing, load, manifest, refusal, with_acme }
 
 test "the report has every range of every customer" with scenarios {
   with_acme(() => {
@@ -42,10 +41,10 @@ test "mistakes are refused, and change nothing" with scenarios {
 test "a damaged ledger is neither used nor replaced" (position: u8, is_cut: Bool) with scenarios {
   with_acme(() => {
     expect cartons("customer sol --allowance 1") == CommandResult {}
-    var saved = read_file_bytes("plant/acme/ledger") else panic("acme has a ledger")
+    var saved = ledger_bytes()
     at = Int(position) % saved.size
     if is_cut { saved.truncate(at) } else { saved[at] ^= 1 }
-    write_file("plant/acme/ledger", saved)
+    replace_ledger(saved)
 
     damaged = refusal("the ledger of acme is damaged, so it can't say which numbers are safe")
     expect cartons("customer acme --allowance 8") == damaged
@@ -71,7 +70,7 @@ const first_release_ledger = "8214682d7aa205ba39c66713775ed1a9e682241fc09019e803
 
 test "a ledger that the first release saved still reads" with scenarios {
   with_acme(() => {
-    write_file("plant/acme/ledger", codec.from_hex(first_release_ledger) else panic("it's hex"))
+    replace_ledger(codec.from_hex(first_release_ledger) else panic("it's hex"))
     expect cartons("issue acme -n 1") == CommandResult { stdout: "104\n" }
     expect listing().starts_with(
       "shipped 100, issued 101, doubtful 102, issued 103-104, untouched 105-998, shipped 999,"
@@ -82,7 +81,7 @@ test "a ledger that the first release saved still reads" with scenarios {
 test "a ledger from before shipments has none, and its scanned numbers may join one"
     with scenarios {
   with_acme(() => {
-    write_file("plant/acme/ledger", codec.from_hex(first_release_ledger) else panic("it's hex"))
+    replace_ledger(codec.from_hex(first_release_ledger) else panic("it's hex"))
     expect cartons("shipments acme") == CommandResult {}
     expect load("T1", [100]) == CommandResult { stdout: "1 scan\n  1 scanned before: 100\n" }
     expect manifest("T1") == [100]

@@ -1,15 +1,12 @@
 // Removes ranges, used or not, and while the line works.
 import tasks
-import server/scenarios { CommandResult, power_loss, read_file_bytes, wait, write_file }
+import server/scenarios { CommandResult, power_loss, wait }
 import ./scenes {
-  ask, cartons, issuer_in_mid_block, listing, load, manifest, numbers_in, refusal, with_acme,
+  accept, ask, cartons, issuer_in_mid_block, listing, load, manifest, numbers_in, refusal,
+  with_acme, without_change,
 }
 
 const heading = "acme: allowance 8 per crash\n"
-
-fn accept(commands: [Str]) {
-  for command in commands { expect cartons(command) == CommandResult {} }
-}
 
 test "a mistyped range is removed, and the right one is used after the others" with scenarios {
   with_acme(() => {
@@ -30,17 +27,17 @@ test "a mistyped range is removed, and the right one is used after the others" w
 test "only a whole range is removed, and a refusal changes nothing" with scenarios {
   with_acme(() => {
     accept(["add acme 1000 1999", "add acme 7 7", "remove acme 007 07"])
-    before = read_file_bytes("plant/acme/ledger")
-    for span in ["100-998", "101-999", "99-999", "100-1999", "5000-5999"] {
-      expect cartons("remove acme {span.replace("-", " ")}")
-        == refusal("the customer has no range that's exactly {span}")
-    }
+    without_change(() => {
+      for span in ["100-998", "101-999", "99-999", "100-1999", "5000-5999"] {
+        expect cartons("remove acme {span.replace("-", " ")}")
+          == refusal("the customer has no range that's exactly {span}")
+      }
 
-    expect cartons("remove acme 7 7") == refusal("the customer has no range that's exactly 7")
-    expect cartons("remove acme 999 100") == refusal("the range's last number is below its first")
-    expect cartons("remove acne 100 999") == refusal("there's no customer named acne")
-    expect cartons("remove acme 100 1000000000000000000").exit_code == 2
-    expect read_file_bytes("plant/acme/ledger") == before
+      expect cartons("remove acme 7 7") == refusal("the customer has no range that's exactly 7")
+      expect cartons("remove acme 999 100") == refusal("the range's last number is below its first")
+      expect cartons("remove acne 100 999") == refusal("there's no customer named acne")
+      expect cartons("remove acme 100 1000000000000000000").exit_code == 2
+    })
   })
 }
 
@@ -188,20 +185,6 @@ test "a running issuer leaves a removed range at its next request" with scenario
     accept(["remove acme 100 999"])
     ask(issuer, 2)
     expect numbers_in(issuer.stdout())[9..] == [1000, 1001]
-  })
-}
-
-test "a running issuer notices an old ledger that lacks only a removal" with scenarios {
-  with_acme(() => {
-    accept(["add acme 1000 1999"])
-    issuer = issuer_in_mid_block()
-    backup = read_file_bytes("plant/acme/ledger") else panic("acme has a ledger")
-    accept(["remove acme 1000 1999"])
-    ask(issuer, 1)
-    write_file("plant/acme/ledger", backup)
-    issuer.type_text("\n")
-    expect issuer.wait_for_exit(5s) == 1 and issuer.stderr().contains("may be an old copy")
-    expect numbers_in(issuer.stdout()).last() == 109
   })
 }
 

@@ -2,13 +2,18 @@
 import bytes
 import server/scenarios {
   CommandResult, HostProcess, becomes_true, read_file_bytes, run_command, set_disk_fault,
-  start_command,
+  start_command, write_file,
 }
 import ./ledger { Ledger }
 import ./main
 
 pub fn cartons(arguments: Str, input: Str = "") -> CommandResult {
   run_command("-d plant {arguments}", input: input)
+}
+
+// Runs commands that should succeed, and print nothing.
+pub fn accept(commands: [Str]) {
+  for command in commands { expect cartons(command) == CommandResult {} }
 }
 
 pub fn refusal(message: Str) -> CommandResult {
@@ -44,11 +49,6 @@ pub fn manifest(shipment: Str) -> List<Int> {
   numbers_in(listed.stdout)
 }
 
-pub fn saved_ledger(customer: Str) -> Ledger {
-  saved = read_file_bytes("plant/{customer}/ledger") else panic("the customer has a ledger")
-  bytes.try_decode<Ledger>(saved[..saved.size - 4]) else panic("the ledger isn't damaged")
-}
-
 pub fn ask(issuer: HostProcess, count: Size) {
   total = issuer.stdout().lines().size + count
   issuer.type_text("\n".repeat(count))
@@ -61,4 +61,25 @@ pub fn issuer_in_mid_block() -> HostProcess {
   issuer = start_command("-d plant issue acme")
   ask(issuer, 9)
   issuer
+}
+
+pub fn ledger_bytes(customer: Str = "acme") -> List<u8> {
+  read_file_bytes("plant/{customer}/ledger") else panic("the customer has a ledger")
+}
+
+pub fn replace_ledger(saved: [u8], customer: Str = "acme") {
+  write_file("plant/{customer}/ledger", saved)
+}
+
+pub fn saved_ledger(customer: Str) -> Ledger {
+  saved = ledger_bytes(customer)
+  bytes.try_decode<Ledger>(saved[..saved.size - 4]) else panic("the ledger isn't damaged")
+}
+
+// Expects `steps` to leave every byte of acme's ledger as it was, and returns their result.
+pub fn without_change<R>(steps: fn() -> R) -> R {
+  before = ledger_bytes()
+  outcome = steps()
+  expect ledger_bytes() == before
+  outcome
 }

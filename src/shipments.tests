@@ -1,5 +1,7 @@
-import server/scenarios { CommandResult, read_file_bytes, write_file }
-import ./scenes { cartons, issuer_in_mid_block, listing, load, manifest, refusal, with_acme }
+import server/scenarios { CommandResult, write_file }
+import ./scenes {
+  cartons, issuer_in_mid_block, listing, load, manifest, refusal, with_acme, without_change,
+}
 
 test "the first batch creates a shipment, and later ones add to it" with scenarios {
   with_acme(() => {
@@ -98,14 +100,13 @@ test "any other ID is a wrong command line" with scenarios {
     expect load(longest, []).exit_code == 0
     expect cartons("shipments acme").stdout == "{longest.upper_ascii()}: 0 cartons, open\n"
 
-    before = read_file_bytes("plant/acme/ledger")
-    id = each("", "-", "-1", "-a", "a_1", "a.b", "a/b", "ñ", "a".repeat(41))
-    expect cartons("scan acme --shipment={id}", "100").exit_code == 2
-    for command in ["manifest", "close", "unload"] {
-      expect cartons("{command} acme -- {id}").exit_code == 2
-    }
-
-    expect read_file_bytes("plant/acme/ledger") == before
+    without_change(() => {
+      id = each("", "-", "-1", "-a", "a_1", "a.b", "a/b", "ñ", "a".repeat(41))
+      expect cartons("scan acme --shipment={id}", "100").exit_code == 2
+      for command in ["manifest", "close", "unload"] {
+        expect cartons("{command} acme -- {id}").exit_code == 2
+      }
+    })
   })
 }
 
@@ -123,12 +124,12 @@ test "a closed shipment takes no batch, and keeps its cartons from the others" w
     _ = load("T1", [100])
     expect cartons("close acme t1") == CommandResult {}
 
-    before = read_file_bytes("plant/acme/ledger")
-    expect cartons("close acme T1") == CommandResult {}
-    expect cartons("close acme T2") == refusal("there's no shipment named T2")
-    expect cartons("scan acme --shipment t1", each("", "100", "101", "7\nx"))
-      == refusal("shipment T1 is closed")
-    expect read_file_bytes("plant/acme/ledger") == before
+    without_change(() => {
+      expect cartons("close acme T1") == CommandResult {}
+      expect cartons("close acme T2") == refusal("there's no shipment named T2")
+      expect cartons("scan acme --shipment t1", each("", "100", "101", "7\nx"))
+        == refusal("shipment T1 is closed")
+    })
 
     expect load("T2", [100])
       == CommandResult { exit_code: 3, stdout: "1 scan\n  1 already on shipment T1: 100\n" }
@@ -157,13 +158,12 @@ test "an unloading with a wrong line is refused, and names the first" with scena
     _ = load("T1", [100, 101])
     _ = load("T2", [102])
     _ = cartons("scan acme", "103")
-    before = read_file_bytes("plant/acme/ledger")
-
-    // These are on another shipment, on none, never scanned, foreign and unreadable.
-    first = each("102", "103", "104", "7", "1O1", "99999999999999999999")
-    expect cartons("unload acme T1", "100\n\n{first}\n101\n{each("", "1", "x")}")
-      == refusal("line 3 isn't a number on shipment T1: {first}")
-    expect read_file_bytes("plant/acme/ledger") == before
+    without_change(() => {
+      // These are on another shipment, on none, never scanned, foreign and unreadable.
+      first = each("102", "103", "104", "7", "1O1", "99999999999999999999")
+      expect cartons("unload acme T1", "100\n\n{first}\n101\n{each("", "1", "x")}")
+        == refusal("line 3 isn't a number on shipment T1: {first}")
+    })
   })
 }
 
@@ -171,11 +171,11 @@ test "a closed or unknown shipment can't be unloaded" with scenarios {
   with_acme(() => {
     _ = load("T1", [100])
     _ = cartons("close acme T1")
-    before = read_file_bytes("plant/acme/ledger")
-    input = each("", "100", "101")
-    expect cartons("unload acme T1", input) == refusal("shipment T1 is closed")
-    expect cartons("unload acme T2", input) == refusal("there's no shipment named T2")
-    expect read_file_bytes("plant/acme/ledger") == before
+    without_change(() => {
+      input = each("", "100", "101")
+      expect cartons("unload acme T1", input) == refusal("shipment T1 is closed")
+      expect cartons("unload acme T2", input) == refusal("there's no shipment named T2")
+    })
   })
 }
 
@@ -216,9 +216,7 @@ test "a check answers as recording would, and changes nothing" with scenarios {
     option = each("", " --shipment open", " --shipment gone", " --shipment new")
     command = "scan {each("acme", "acne", "acme no-file")}{option}"
     input = each("", "100\n102", "101\n500\nx")
-    before = read_file_bytes("plant/acme/ledger")
-    checked = cartons("{command} --check", input)
-    expect read_file_bytes("plant/acme/ledger") == before
+    checked = without_change(() => cartons("{command} --check", input))
 
     recorded = cartons(command, input)
     ending = if recorded.exit_code == 1 { "" } else { "nothing was recorded\n" }

@@ -1,6 +1,6 @@
 // A dock's input may be a hand scanner, which stays open until the whole truck has been scanned.
-import server/scenarios { CommandResult, HostProcess, read_file_bytes, start_command }
-import ./scenes { cartons, load, refusal, with_acme }
+import server/scenarios { CommandResult, HostProcess, start_command }
+import ./scenes { cartons, load, refusal, with_acme, without_change }
 
 // OPEN has 100, and GONE has left with 101. 102 has been issued.
 fn with_trucks(scene: fn()) {
@@ -38,10 +38,7 @@ test "whatever would be refused with no scans is refused at once, and the rest w
       "unload {customer} {id}",
     )
 
-    before = read_file_bytes("plant/acme/ledger")
-    early = outcome(start_command("-d plant {command}"))
-    expect read_file_bytes("plant/acme/ledger") == before
-
+    early = without_change(() => outcome(start_command("-d plant {command}")))
     ended = cartons(command)
     expect early == if ended.exit_code == 0 { none } else { some(ended) }
   })
@@ -58,10 +55,10 @@ test "a dock that's waiting holds up nobody, and is refused if its truck leaves 
 
     expect cartons("issue acme -n 1").stdout == "103\n" and load("OPEN", [102]).exit_code == 0
     expect cartons("close acme OPEN") == CommandResult {}
-    before = read_file_bytes("plant/acme/ledger")
-    dock.close_input()
-    expect outcome(dock) == refusal("shipment OPEN is closed")
-    expect read_file_bytes("plant/acme/ledger") == before
+    without_change(() => {
+      dock.close_input()
+      expect outcome(dock) == refusal("shipment OPEN is closed")
+    })
   })
 }
 

@@ -1,7 +1,9 @@
 // A label that was never issued needs attention each time that it's scanned.
 import codec
-import server/scenarios { CommandResult, write_file }
-import ./scenes { ask, cartons, issuer_in_mid_block, listing, load, manifest, with_acme }
+import server/scenarios { CommandResult }
+import ./scenes {
+  ask, cartons, issuer_in_mid_block, listing, load, manifest, replace_ledger, with_acme,
+}
 
 fn flagged(number: Int) -> CommandResult {
   CommandResult { exit_code: 3, stdout: "1 scan\n  1 never issued, and now withheld: {number}\n" }
@@ -79,7 +81,7 @@ const earlier_ledger = "83425214682d7a81e158a103284ad85dd6ac42666c42543100a306ba
 test "an earlier release's scan is flagged for good, if its ledger shows it was never issued"
     with scenarios {
   with_acme(() => {
-    write_file("plant/acme/ledger", codec.from_hex(earlier_ledger) else panic("it's hex"))
+    replace_ledger(codec.from_hex(earlier_ledger) else panic("it's hex"))
     if each(true, false) { expect cartons("issue acme -n 2").stdout == "107\n109\n" }
     expect cartons("scan acme", "100\n101\n102\n105\n108") == CommandResult {
       exit_code: 3,
