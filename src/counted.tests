@@ -2,14 +2,13 @@
 import server/scenarios { CommandResult, power_loss, set_disk_fault, start_command, wait }
 import ./accounting
 import ./scenes {
-  cartons, issuer_in_mid_block, listing, numbers_in, refusal, saved_ledger, with_acme,
+  accept, cartons, issuer_in_mid_block, listing, numbers_in, refusal, saved_ledger, with_acme,
   without_change,
 }
 
 test "a printer that dies doesn't cost more than the allowance" with scenarios {
   with_acme(() => {
-    expect cartons("customer sol --allowance 50") == CommandResult {}
-    expect cartons("add sol 1000 9999") == CommandResult {}
+    accept(["customer sol --allowance 50", "add sol 1000 9999"])
     issuer = start_command("-d plant issue sol -n 5000", has_piped_output: true)
     wait(1m)
     issuer.close_output()
@@ -20,7 +19,7 @@ test "a printer that dies doesn't cost more than the allowance" with scenarios {
 
 test "a count above the allowance needs --bulk" with scenarios {
   with_acme(() => {
-    expect cartons("customer acme --allowance 3") == CommandResult {}
+    accept(["customer acme --allowance 3"])
     expect cartons("issue acme -n 4")
       == refusal("a run of 4 could waste more than the allowance of 3, so it needs --bulk")
     expect cartons("issue acme -n 3") == CommandResult { stdout: "100\n101\n102\n" }
@@ -49,7 +48,7 @@ test "a count is held to the allowance that the run started with" with scenarios
     set_disk_fault(:slow(5ms))
     issuer = start_command("-d plant issue acme -n 8")
     wait(5ms)
-    expect cartons("customer acme --allowance 2") == CommandResult {}
+    accept(["customer acme --allowance 2"])
     expect numbers_in(issuer.stdout()).size < 8
     expect issuer.wait_for_exit(5s) == 0
     expect listing() == "issued 100-107, untouched 108-999"
@@ -58,8 +57,7 @@ test "a count is held to the allowance that the run started with" with scenarios
 
 test "a run that's killed partway has taken no more than its count" with scenarios {
   with_acme(() => {
-    expect cartons("customer sol --allowance 50") == CommandResult {}
-    expect cartons("add sol 1000 9999") == CommandResult {}
+    accept(["customer sol --allowance 50", "add sol 1000 9999"])
     set_disk_fault(:slow(5ms))
     issuer = start_command("-d plant issue sol -n 50")
     while saved_ledger("sol").ranges[0].settled < 1031 { wait(1ms) }
@@ -85,9 +83,11 @@ fn taken() -> Int {
 test "however a run ends, it takes no more than its count" (run: Run, ending: Ending, steps: Few)
     with scenarios {
   with_acme(() => {
-    expect cartons("customer sol --allowance {run.allowance}") == CommandResult {}
-    expect cartons("add sol 1 {run.room}") == CommandResult {}
-    expect cartons("add sol {run.room + 1} 9999") == CommandResult {}
+    accept([
+      "customer sol --allowance {run.allowance}",
+      "add sol 1 {run.room}",
+      "add sol {run.room + 1} 9999",
+    ])
     if run.scans_first { expect cartons("scan sol", "{run.stray}").exit_code == 3 }
 
     set_disk_fault(:slow(5ms), optional: true)

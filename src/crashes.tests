@@ -1,15 +1,19 @@
 // Crashes at the step from one range to the next, and while the dock is recording scans.
 import tasks
 import server/scenarios { CommandResult, power_loss, set_disk_fault, start_command, wait }
-import ./scenes { ask, cartons, issuer_in_mid_block, listing, numbers_in, with_acme }
+import ./scenes {
+  accept, as_input, ask, cartons, expand, issuer_in_mid_block, listing, numbers_in, with_acme,
+}
 
 const allowance = 3
 
 // Gives sol the range 500-504 and then a long one, and returns their numbers in the order of use.
 fn add_two_ranges(second: Int) -> List<Int> {
-  expect cartons("customer sol --allowance {allowance}") == CommandResult {}
-  expect cartons("add sol 500 504") == CommandResult {}
-  expect cartons("add sol {second} {second + 99}") == CommandResult {}
+  accept([
+    "customer sol --allowance {allowance}",
+    "add sol 500 504",
+    "add sol {second} {second + 99}",
+  ])
   List.filled_by(5, i => 500 + i) + List.filled_by(100, i => second + i)
 }
 
@@ -17,13 +21,9 @@ fn add_two_ranges(second: Int) -> List<Int> {
 fn reported(customer: Str, category: Str) -> List<Int> {
   cartons("report {customer} --numbers").stdout.lines().flat_map(line => {
     [name, span] = line.words().list() else return List<Int>()
-    if name != category { return List<Int>() }
-    ends = numbers_in(span.replace("-", "\n"))
-    List.filled_by(ends[ends.size - 1] - ends[0] + 1, i => ends[0] + i)
+    if name == category { expand(span) } else { List<Int>() }
   })
 }
-
-fn scan(numbers: [Int]) -> CommandResult { cartons("scan sol", numbers.map(n => "{n}").join("\n")) }
 
 // Restarts after a run that printed `before`, and accounts for every number.
 fn check_recovery(order: [Int], before: [Int]) {
@@ -38,7 +38,7 @@ fn check_recovery(order: [Int], before: [Int]) {
   expect reported("sol", "doubtful").size <= allowance
 
   // Once every carton has been scanned, the doubtful numbers are exactly the wasted ones.
-  expect scan(before + after).exit_code == 0
+  expect cartons("scan sol", as_input(before + after)).exit_code == 0
   expect reported("sol", "shipped") == before + after
   expect reported("sol", "doubtful") == order[before.size..resumed]
   expect reported("sol", "untouched") == order[resumed + 6..]
@@ -91,7 +91,7 @@ test "whatever fails while the line and the dock both work, neither loses anythi
     runs = simulate(() => tasks.map_index(2, i => if i == 0 {
       cartons("issue sol -n 2")
     } else {
-      scan(batch)
+      cartons("scan sol", as_input(batch))
     }))
 
     power_loss()

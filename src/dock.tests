@@ -1,6 +1,7 @@
 import server/scenarios { CommandResult, check_all_or_nothing, check_concurrent, write_file }
 import ./scenes {
-  ask, cartons, issuer_in_mid_block, ledger_bytes, listing, numbers_in, replace_ledger, with_acme,
+  accept, as_input, ask, cartons, expand, issuer_in_mid_block, ledger_bytes, listing,
+  replace_ledger, with_acme,
 }
 
 test "scans account for an abandoned block, and free none of it" with scenarios {
@@ -64,8 +65,7 @@ test "odd scans are pointed out, and the rest are still recorded" with scenarios
 
 test "a number that a batch has twice needs attention, and is still recorded" with scenarios {
   with_acme(() => {
-    expect cartons("customer sol --allowance 7") == CommandResult {}
-    expect cartons("add sol 1000 9999") == CommandResult {}
+    accept(["customer sol --allowance 7", "add sol 1000 9999"])
     _ = cartons("issue sol -n 7")
     expect cartons("scan sol", "1000\n1001\n01000\n1000\n") == CommandResult {
       exit_code: 3,
@@ -99,10 +99,6 @@ test "a number that a batch has twice needs attention, and is still recorded" wi
 // After a kill in the block 107-114, these cover every class of scan.
 type Nearby = Int where 97 <= it <= 117
 
-fn scan(numbers: [Nearby], options: Str = "") -> CommandResult {
-  cartons("scan acme{options}", numbers.map(number => "{number}").join("\n"))
-}
-
 test "repeats add their own line to a summary, and change nothing else" (
   earlier: List<Nearby>,
   batch: List<Nearby>,
@@ -111,7 +107,7 @@ test "repeats add their own line to a summary, and change nothing else" (
   with_acme(() => {
     issuer_in_mid_block().signal(:kill)
     if is_abandoned { _ = cartons("issue acme -n 0") }
-    _ = scan(earlier)
+    _ = cartons("scan acme", as_input(earlier))
 
     var plain = List<Nearby>(), repeats = 0
     for number in batch {
@@ -119,11 +115,11 @@ test "repeats add their own line to a summary, and change nothing else" (
     }
 
     before = ledger_bytes()
-    expected = scan(plain)
+    expected = cartons("scan acme", as_input(plain))
     expected_listing = listing()
     replace_ledger(before)
 
-    scanned = scan(batch)
+    scanned = cartons("scan acme", as_input(batch))
     expect scanned.exit_code == if repeats > 0 { 3 } else { expected.exit_code }
     expect scanned.stdout.contains("\n  {repeats} repeated in this batch: ") == (repeats > 0)
     others = scanned.stdout.lines()[1..].filter(line => not line.contains("repeated"))
@@ -136,11 +132,7 @@ test "repeats add their own line to a summary, and change nothing else" (
 fn findings(summary: Str) -> List<(Int, List<Int>)> {
   summary.lines().filter(line => line.starts_with("  ")).map(line => {
     count = line.trim().cut(' ').0.to_int() else panic("a finding begins with its count")
-    listed = (line.cut(':').1 else "").replace(",", "").words().list().flat_map(span => {
-      ends = numbers_in(span.replace("-", "\n"))
-      List.filled_by(ends[ends.size - 1] - ends[0] + 1, i => ends[0] + i)
-    })
-
+    listed = (line.cut(':').1 else "").replace(",", "").words().list().flat_map(expand)
     (count, listed)
   })
 }
@@ -161,15 +153,14 @@ test "a summary counts each scan exactly once, however the range was corrected" 
     issuer_in_mid_block().signal(:kill)
     numbers = List.filled_by(earlier.size, i => Nearby(100 + i))
     for to in Place.all {
-      _ = scan(numbers.filter(n => earlier[n - 100] == to), to.option)
+      _ = cartons("scan acme{to.option}", as_input(numbers.filter(n => earlier[n - 100] == to)))
     }
 
-    expect cartons("remove acme 100 999") == CommandResult {}
-    expect cartons("add acme {first} 999") == CommandResult {}
+    accept(["remove acme 100 999", "add acme {first} 999"])
 
     batch = numbers + others
     for check in [" --check", ""] {
-      lines = findings(scan(batch, "{place.option}{check}").stdout)
+      lines = findings(cartons("scan acme{place.option}{check}", as_input(batch)).stdout)
       expect lines.sum(((count, _)) => count) == batch.size
       for n in 97..=117 {
         expect lines.count(((_, listed)) => listed.has(n)) <= batch.count(scanned => scanned == n)

@@ -3,7 +3,7 @@
 import server/scenarios {
   CommandResult, HostProcess, becomes_true, power_loss, set_disk_fault, start_command, wait,
 }
-import ./scenes { cartons, numbers_in, saved_ledger, with_acme }
+import ./scenes { accept, cartons, numbers_in, saved_ledger, with_acme }
 import ./shipments { Shipment }
 
 type Few = Int where 1 <= it <= 9
@@ -33,14 +33,14 @@ type Twin { history: History, issuer: HostProcess? = none }
 // Two short ranges come first, so that most histories cross from one range to the next.
 fn Twin.new() -> Twin {
   var history = History(8)
-  expect cartons("customer sol --allowance 8") == CommandResult {}
+  accept(["customer sol --allowance 8"])
   for span in [
     Span { first: 30, end: 33 },
     Span { first: 33, end: 39 },
     Span { first: 40, end: 999 },
   ] {
     history.add_range(span)
-    expect cartons("add sol {span.first} {span.end - 1}") == CommandResult {}
+    accept(["add sol {span.first} {span.end - 1}"])
   }
 
   Twin { history }

@@ -2,7 +2,9 @@ import sim
 import tasks
 import unix
 import server/scenarios { CommandResult, power_loss, set_disk_fault, start_command, wait }
-import ./scenes { ask, cartons, issuer_in_mid_block, listing, numbers_in, refusal, with_acme }
+import ./scenes {
+  accept, as_input, ask, cartons, issuer_in_mid_block, listing, numbers_in, refusal, with_acme,
+}
 
 test "each line gets a number, and a clean stop wastes none" with scenarios {
   with_acme(() => {
@@ -15,10 +17,7 @@ test "each line gets a number, and a clean stop wastes none" with scenarios {
 
 test "the issuer goes on to the next range, and stops when none is left" with scenarios {
   with_acme(() => {
-    for command in ["customer sol --allowance 5", "add sol 8 9", "add sol 1 1"] {
-      expect cartons(command) == CommandResult {}
-    }
-
+    accept(["customer sol --allowance 5", "add sol 8 9", "add sol 1 1"])
     used_up = refusal("no numbers are left, so ask the customer for another range")
     expect cartons("issue sol -n 4") == CommandResult { ..used_up, stdout: "8\n9\n1\n" }
     expect cartons("report sol").stdout.contains("range 1: 0 shipped, 1 issued, 0 doubtful")
@@ -53,8 +52,7 @@ test "blocks shrink when the line slows down" with scenarios {
 
 test "a fast line gets small blocks when few numbers are left" with scenarios {
   with_acme(() => {
-    expect cartons("customer sol --allowance 50") == CommandResult {}
-    expect cartons("add sol 1 30") == CommandResult {}
+    accept(["customer sol --allowance 50", "add sol 1 30"])
     set_disk_fault(:slow(5ms))
     ask(start_command("-d plant issue sol"), 9)
     expect cartons("report sol").stdout.contains("8 issued, 1 doubtful, 21 untouched")
@@ -63,8 +61,8 @@ test "a fast line gets small blocks when few numbers are left" with scenarios {
 
 test "numbers that the dock has already seen don't count as left" with scenarios {
   with_acme(() => {
-    labeled_elsewhere = List.filled_by(885, i => "{115 + i}")
-    expect cartons("scan acme", labeled_elsewhere.join("\n")).exit_code == 3
+    labeled_elsewhere = List.filled_by(885, i => 115 + i)
+    expect cartons("scan acme", as_input(labeled_elsewhere)).exit_code == 3
     issuer_in_mid_block().signal(:kill)
     expect cartons("issue acme -n 1").stdout == "109\n"
   })
@@ -161,7 +159,7 @@ test "the line, the dock and the office lose none of each other's changes" with 
 
 test "whatever fails, no number repeats and the waste is within the allowance" with scenarios {
   with_acme(() => {
-    expect cartons("customer acme --allowance 3") == CommandResult {}
+    accept(["customer acme --allowance 3"])
 
     // A counted run uses up its last block, and a line has part of one to give back.
     command = each("issue acme -n 8 --bulk", "issue acme")

@@ -2,15 +2,17 @@
 import codec
 import server/scenarios { CommandResult, check_all_or_nothing, check_concurrent, main_host }
 import ./scenes {
-  cartons, ledger_bytes, listing, load, manifest, refusal, replace_ledger, with_acme,
+  accept, cartons, ledger_bytes, listing, load, manifest, refusal, replace_ledger, with_acme,
 }
 
 test "the report has every range of every customer" with scenarios {
   with_acme(() => {
-    expect cartons("add acme 007 7") == CommandResult {}
-    expect cartons("customer acme --allowance 9") == CommandResult {}
-    expect cartons("customer sol-2 --allowance 1") == CommandResult {}
-    expect cartons("add sol-2 0 999999999999999999") == CommandResult {}
+    accept([
+      "add acme 007 7",
+      "customer acme --allowance 9",
+      "customer sol-2 --allowance 1",
+      "add sol-2 0 999999999999999999",
+    ])
     expect cartons("report").stdout == """
       acme: allowance 9 per crash
         range 100-999: 0 shipped, 0 issued, 0 doubtful, 900 untouched
@@ -40,7 +42,7 @@ test "mistakes are refused, and change nothing" with scenarios {
 
 test "a damaged ledger is neither used nor replaced" (position: u8, is_cut: Bool) with scenarios {
   with_acme(() => {
-    expect cartons("customer sol --allowance 1") == CommandResult {}
+    accept(["customer sol --allowance 1"])
     var saved = ledger_bytes()
     at = Int(position) % saved.size
     if is_cut { saved.truncate(at) } else { saved[at] ^= 1 }
@@ -57,7 +59,7 @@ test "a customer's folder that can't be opened doesn't keep the others out of th
     with scenarios {
   with_acme(() => {
     others = cartons("report").stdout
-    expect cartons("customer abc --allowance 1") == CommandResult {}
+    accept(["customer abc --allowance 1"])
     main_host().edit_disk(disk => { disk.denied = ["plant/abc/ledger"] })
     denied = refusal(`"plant/abc/ledger": access is denied`)
     expect cartons("report") == CommandResult { ..denied, stdout: others }

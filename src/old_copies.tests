@@ -1,5 +1,5 @@
 // Someone puts back an old copy of a ledger while its issuer is running.
-import server/scenarios { CommandResult, HostProcess, start_command, wait }
+import server/scenarios { HostProcess, start_command, wait }
 import ./scenes {
   accept, ask, cartons, issuer_in_mid_block, ledger_bytes, listing, numbers_in, replace_ledger,
   with_acme,
@@ -59,10 +59,7 @@ test "a running issuer notices an old ledger that lacks only a removal" with sce
 
 test "an idle issuer notices an old ledger where two ranges touch" with scenarios {
   with_acme(() => {
-    for command in ["customer sol --allowance 5", "add sol 1 3", "add sol 4 9"] {
-      expect cartons(command) == CommandResult {}
-    }
-
+    accept(["customer sol --allowance 5", "add sol 1 3", "add sol 4 9"])
     backup = ledger_bytes("sol")
     issuer = start_command("-d plant issue sol")
     ask(issuer, 3)

@@ -23,14 +23,31 @@ pub fn refusal(message: Str) -> CommandResult {
 // The customer acme has the range 100-999, and allows a crash to waste 8 numbers.
 pub fn with_acme(scene: fn()) {
   scenarios.run(main.main, autostart: false, () => {
-    expect cartons("customer acme --allowance 8") == CommandResult {}
-    expect cartons("add acme 100 999") == CommandResult {}
+    accept(["customer acme --allowance 8", "add acme 100 999"])
     scene()
   })
 }
 
+// OPEN has 100, and GONE has left with 101. 102 has been issued.
+pub fn with_trucks(scene: fn()) {
+  with_acme(() => {
+    _ = cartons("issue acme -n 3")
+    expect load("OPEN", [100]).exit_code == 0 and load("GONE", [101]).exit_code == 0
+    accept(["close acme GONE"])
+    scene()
+  })
+}
+
+pub fn as_input(numbers: [Int]) -> Text { numbers.map(number => "{number}\n").join("") }
+
 pub fn numbers_in(output: Str) -> List<Int> {
   output.lines().map(line => line.to_int() else panic("the issuer prints only numbers"))
+}
+
+// The numbers that a label such as "100-104" or "7" stands for.
+pub fn expand(label: Str) -> List<Int> {
+  ends = numbers_in(label.replace("-", "\n"))
+  List.filled_by(ends[ends.size - 1] - ends[0] + 1, i => ends[0] + i)
 }
 
 // The lines that acme's report has for its first range, as in "issued 100-104, untouched 105-999".
@@ -40,7 +57,7 @@ pub fn listing() -> Text {
 }
 
 pub fn load(shipment: Str, numbers: [Int]) -> CommandResult {
-  cartons("scan acme --shipment {shipment}", numbers.map(number => "{number}\n").join(""))
+  cartons("scan acme --shipment {shipment}", as_input(numbers))
 }
 
 pub fn manifest(shipment: Str) -> List<Int> {

@@ -1,6 +1,7 @@
 import server/scenarios { CommandResult, write_file }
 import ./scenes {
-  cartons, issuer_in_mid_block, listing, load, manifest, refusal, with_acme, without_change,
+  accept, cartons, issuer_in_mid_block, listing, load, manifest, refusal, with_acme, with_trucks,
+  without_change,
 }
 
 test "the first batch creates a shipment, and later ones add to it" with scenarios {
@@ -82,8 +83,7 @@ test "a scan without a shipment touches none" with scenarios {
 
 test "each customer has its own shipments" with scenarios {
   with_acme(() => {
-    expect cartons("customer sol --allowance 1") == CommandResult {}
-    expect cartons("add sol 100 999") == CommandResult {}
+    accept(["customer sol --allowance 1", "add sol 100 999"])
     _ = load("T-1", [100])
     expect cartons("manifest sol t-1") == refusal("there's no shipment named T-1")
 
@@ -112,7 +112,7 @@ test "any other ID is a wrong command line" with scenarios {
 
 test "a shipment's count has no commas" with scenarios {
   with_acme(() => {
-    expect cartons("add acme 1000 1999") == CommandResult {}
+    accept(["add acme 1000 1999"])
     _ = load("T1", List.filled_by(1000, i => 1000 + i))
     expect cartons("shipments acme").stdout == "T1: 1000 cartons, open\n"
   })
@@ -207,12 +207,7 @@ test "a trace gives a number's category in the report, and its shipment" with sc
 }
 
 test "a check answers as recording would, and changes nothing" with scenarios {
-  with_acme(() => {
-    _ = cartons("issue acme -n 3")
-    _ = load("OPEN", [100])
-    _ = load("GONE", [101])
-    _ = cartons("close acme GONE")
-
+  with_trucks(() => {
     option = each("", " --shipment open", " --shipment gone", " --shipment new")
     command = "scan {each("acme", "acne", "acme no-file")}{option}"
     input = each("", "100\n102", "101\n500\nx")
@@ -226,8 +221,7 @@ test "a check answers as recording would, and changes nothing" with scenarios {
 
 test "two trucks are loaded, and a third is tried" with scenarios {
   with_acme(() => {
-    expect cartons("customer sol --allowance 10") == CommandResult {}
-    expect cartons("add sol 1000 9999") == CommandResult {}
+    accept(["customer sol --allowance 10", "add sol 1000 9999"])
     expect cartons("issue sol -n 8").stdout == "1000\n1001\n1002\n1003\n1004\n1005\n1006\n1007\n"
     expect cartons("scan sol --shipment t1", "1003\n1000\n1002\n1001\n")
       == CommandResult { stdout: "4 scans\n  4 shipped\n" }

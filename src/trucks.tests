@@ -2,7 +2,8 @@
 import tasks
 import server/scenarios { CommandResult, check_all_or_nothing, check_concurrent }
 import ./scenes {
-  ask, cartons, issuer_in_mid_block, listing, load, manifest, numbers_in, refusal, with_acme,
+  accept, as_input, ask, cartons, issuer_in_mid_block, listing, load, manifest, numbers_in, refusal,
+  with_acme,
 }
 
 type Truck = z | a | m
@@ -30,7 +31,6 @@ data Model {
 }
 
 fn Truck.id(self) -> Text { @name.upper_ascii() }
-fn lines(numbers: [Int]) -> Text { numbers.map(n => "{n}\n").join("") }
 
 fn Model.aboard(self, truck: Truck) -> List<Int> {
   @holders.keys().filter(n => @holders.get(n) == truck).sorted()
@@ -141,24 +141,23 @@ fn scan_command(truck: Truck?) -> Text {
 fn take_step(edit model: Model, step: Step) {
   match step {
     :scan(truck, numbers) =>
-      expect cartons(scan_command(truck), lines(numbers)) == model.scan(truck, numbers)
+      expect cartons(scan_command(truck), as_input(numbers)) == model.scan(truck, numbers)
     :try_scan(truck, numbers) => {
       var trial = copy model
       var expected = trial.scan(truck, numbers)
       if expected.exit_code != 1 { expected.stdout.add("nothing was recorded\n") }
-      expect cartons("{scan_command(truck)} --check", lines(numbers)) == expected
+      expect cartons("{scan_command(truck)} --check", as_input(numbers)) == expected
     }
     :unload(truck, numbers) =>
-      expect cartons("unload acme {truck.name}", lines(numbers)) == model.unload(truck, numbers)
+      expect cartons("unload acme {truck.name}", as_input(numbers)) == model.unload(truck, numbers)
     :unload_aboard(truck, numbers) => {
       aboard = numbers.filter(n => model.holders.get(n) == truck)
-      expect cartons("unload acme {truck.name}", lines(aboard)) == model.unload(truck, aboard)
+      expect cartons("unload acme {truck.name}", as_input(aboard)) == model.unload(truck, aboard)
     }
     :close(truck) => expect cartons("close acme {truck.name}") == model.close(truck)
     :issue => expect cartons("issue acme -n 1") == model.issue()
     :correct(first) => {
-      expect cartons("remove acme {model.first} 999") == CommandResult {}
-      expect cartons("add acme {first} 999") == CommandResult {}
+      accept(["remove acme {model.first} 999", "add acme {first} 999"])
       model.first = first
     }
   }

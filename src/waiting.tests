@@ -1,16 +1,6 @@
 // A dock's input may be a hand scanner, which stays open until the whole truck has been scanned.
 import server/scenarios { CommandResult, HostProcess, start_command }
-import ./scenes { cartons, load, refusal, with_acme, without_change }
-
-// OPEN has 100, and GONE has left with 101. 102 has been issued.
-fn with_trucks(scene: fn()) {
-  with_acme(() => {
-    _ = cartons("issue acme -n 3")
-    expect load("OPEN", [100]).exit_code == 0 and load("GONE", [101]).exit_code == 0
-    expect cartons("close acme GONE") == CommandResult {}
-    scene()
-  })
-}
+import ./scenes { cartons, load, refusal, with_trucks, without_change }
 
 // It's none if the command is still waiting.
 fn outcome(dock: HostProcess) -> CommandResult? {
