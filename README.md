@@ -230,7 +230,7 @@ src/history.stet runs the real ledger and block code through them.
   ledger has lost its reservation, or after a write that failed.
 - That a batch's scans and its loading, or an unloading, survive a crash whole or not at all, that
   docks can work at once, that a refusal changes nothing, and that `--check` answers as recording
-  would. src/trucks.tests compares the shipment commands' output with a plain model's.
+  would. src/shipments_model.tests compares the shipment commands' output with a plain model's.
 - That a summary counts each scan exactly once, what `trace` answers, and that a refusal that needs no
   scans doesn't wait for them.
 - Which of an earlier release's scans are flagged as never issued.

@@ -1,7 +1,8 @@
+// What `scan` records, and what its summary says.
 import server/scenarios { CommandResult, check_all_or_nothing, check_concurrent, write_file }
 import ./scenes {
   accept, as_input, ask, cartons, expand, issuer_in_mid_block, ledger_bytes, listing,
-  replace_ledger, with_acme,
+  replace_ledger, with_acme, with_trucks, without_change,
 }
 
 test "scans account for an abandoned block, and free none of it" with scenarios {
@@ -93,6 +94,19 @@ test "a number that a batch has twice needs attention, and is still recorded" wi
           untouched 5001-9999
 
       """
+  })
+}
+
+test "a check answers as recording would, and changes nothing" with scenarios {
+  with_trucks(() => {
+    option = each("", " --shipment open", " --shipment gone", " --shipment new")
+    command = "scan {each("acme", "acne", "acme no-file")}{option}"
+    input = each("", "100\n102", "101\n500\nx")
+    checked = without_change(() => cartons("{command} --check", input))
+
+    recorded = cartons(command, input)
+    ending = if recorded.exit_code == 1 { "" } else { "nothing was recorded\n" }
+    expect checked == CommandResult { ..recorded, stdout: recorded.stdout + ending }
   })
 }
 

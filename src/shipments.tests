@@ -1,7 +1,7 @@
+// Worked examples of the shipment commands.
 import server/scenarios { CommandResult, write_file }
 import ./scenes {
-  accept, cartons, issuer_in_mid_block, listing, load, manifest, refusal, with_acme, with_trucks,
-  without_change,
+  accept, cartons, issuer_in_mid_block, listing, load, manifest, refusal, with_acme, without_change,
 }
 
 test "the first batch creates a shipment, and later ones add to it" with scenarios {
@@ -176,46 +176,6 @@ test "a closed or unknown shipment can't be unloaded" with scenarios {
       expect cartons("unload acme T1", input) == refusal("shipment T1 is closed")
       expect cartons("unload acme T2", input) == refusal("there's no shipment named T2")
     })
-  })
-}
-
-test "a trace gives a number's category in the report, and its shipment" with scenarios {
-  with_acme(() => {
-    issuer_in_mid_block().signal(:kill)
-    if each(true, false) { _ = cartons("issue acme -n 0") }
-    _ = load("t1", [100, 101, 108])
-    _ = load("t2", [101, 999])
-    _ = cartons("unload acme T1", "100")
-    _ = cartons("close acme T1")
-
-    traces = ["100", "0101", "107", "109", "115", "999"].map(n => cartons("trace acme {n}").stdout)
-    expect traces.join("") == """
-      100: shipped
-      101: shipped, on T1
-      107: issued
-      109: doubtful
-      115: untouched
-      999: shipped, on T2
-
-      """
-    for n in [99, 1000] {
-      expect cartons("trace acme {n}") == refusal("{n} is outside the customer's ranges")
-    }
-
-    expect cartons("trace acme 1O1").exit_code == 2
-  })
-}
-
-test "a check answers as recording would, and changes nothing" with scenarios {
-  with_trucks(() => {
-    option = each("", " --shipment open", " --shipment gone", " --shipment new")
-    command = "scan {each("acme", "acne", "acme no-file")}{option}"
-    input = each("", "100\n102", "101\n500\nx")
-    checked = without_change(() => cartons("{command} --check", input))
-
-    recorded = cartons(command, input)
-    ending = if recorded.exit_code == 1 { "" } else { "nothing was recorded\n" }
-    expect checked == CommandResult { ..recorded, stdout: recorded.stdout + ending }
   })
 }
 

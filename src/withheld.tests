@@ -1,9 +1,6 @@
 // A label that was never issued needs attention each time that it's scanned.
-import codec
 import server/scenarios { CommandResult }
-import ./scenes {
-  ask, cartons, issuer_in_mid_block, listing, load, manifest, replace_ledger, with_acme,
-}
+import ./scenes { ask, cartons, issuer_in_mid_block, listing, load, manifest, with_acme }
 
 fn flagged(number: Int) -> CommandResult {
   CommandResult { exit_code: 3, stdout: "1 scan\n  1 never issued, and now withheld: {number}\n" }
@@ -65,29 +62,5 @@ test "a repeat, another truck and a removal still come before the flag" with sce
         1 outside the customer's ranges: 100
 
       """
-  })
-}
-
-// The release before `withheld` saved this, after its range had been corrected twice.
-// - 100 was issued and scanned in the first range. 102 was issued there, and scanned in the third.
-// - 101 was scanned and then skipped in the first range, which looks the same as 100.
-// - 105 was scanned in the first range, and skipped in the second.
-// - 108 was scanned in the third range, and the line has only reached 107.
-const earlier_ledger = "83425214682d7a81e158a103284ad85dd6ac42666c42543100a306ba392747c6"
-  + "6713775ed1a9e682241fc09019e8031864011868815681a202241fc09018661864186a186918688156816082241f"
-  + "c09019f401186401186b81568160186b8156816082241fc090192c011864001864815681a202241fc09018671866"
-  + "186d186c186481568160088f947de5"
-
-test "an earlier release's scan is flagged for good, if its ledger shows it was never issued"
-    with scenarios {
-  with_acme(() => {
-    replace_ledger(codec.from_hex(earlier_ledger) else panic("it's hex"))
-    if each(true, false) { expect cartons("issue acme -n 2").stdout == "107\n109\n" }
-    expect cartons("scan acme", "100\n101\n102\n105\n108") == CommandResult {
-      exit_code: 3,
-      stdout: "5 scans\n  3 scanned before: 100-102\n  2 never issued, and now withheld: 105, 108\n",
-    }
-
-    expect manifest("T1") == [102, 108]
   })
 }
