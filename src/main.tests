@@ -1,5 +1,5 @@
-// The office's commands, with mistakes, with failures and two at once.
-import server/scenarios { CommandResult, check_all_or_nothing, check_concurrent }
+// The commands as a whole: with mistakes, with failures, two at once, and from start to finish.
+import server/scenarios { CommandResult, check_all_or_nothing, check_concurrent, write_file }
 import ./scenes { accept, cartons, ledger_bytes, refusal, replace_ledger, with_acme }
 
 test "mistakes are refused, and change nothing" with scenarios {
@@ -51,4 +51,25 @@ test "two commands at once act as if one ran after the other" (first: Action, se
 test "whatever fails, a command happens completely or not at all" with scenarios {
   action = each(Action.register, Action.allow, Action.add, Action.remove)
   with_acme(() => check_all_or_nothing(action.arguments, reads: ["-d plant report"]))
+}
+
+test "a small range is issued, scanned, shipped and removed, and its cartons are still found"
+    with scenarios {
+  with_acme(() => {
+    accept(["customer sol --allowance 5", "add sol 1000 1003"])
+    used_up = refusal("no numbers are left, so ask the customer for another range")
+    expect cartons("issue sol", "small\n\nlarge\nlarge\nlarge\n")
+      == CommandResult { ..used_up, stdout: "1000\n1001\n1002\n1003\n" }
+
+    write_file("truck.txt", "1002\r\n\n10O1\n 01000 \n")
+    expect cartons("scan sol truck.txt --shipment t1") == CommandResult {
+      exit_code: 3,
+      stdout: "2 scans\n  2 shipped\nlines that aren't a number: 3\n",
+    }
+
+    accept(["close sol T1", "remove sol 1000 1003"])
+    expect cartons("manifest sol t1") == CommandResult { stdout: "1000\n1002\n" }
+    expect cartons("trace sol 1002")
+      == CommandResult { stdout: "1002: shipped, on T1, outside the ranges\n" }
+  })
 }
