@@ -3,26 +3,22 @@
 
 Loading them takes about two minutes. Run it in an empty folder, with the built program in $PROGRAM.
 """
-import os
+import functools
 import random
-import subprocess
+import sys
 import threading
 import time
 from concurrent.futures import ThreadPoolExecutor
+from pathlib import Path
 
-COMMAND = [os.environ["PROGRAM"], "-d", "plant"]
+sys.path.insert(0, str(Path(__file__).resolve().parent.parent / "test"))
+import plant
+
 FIRST = 10**17  # The longest numbers make the largest ledger.
 ISSUED = 2_000_000
 
-
-def cartons(arguments, numbers=(), exit_code=0, limit=2):
-    """Returns the output, once it's known to have come within `limit` seconds."""
-    stdin = "".join(f"{n}\n" for n in numbers)
-    started = time.monotonic()
-    run = subprocess.run(COMMAND + arguments.split(), input=stdin, capture_output=True, text=True)
-    took = time.monotonic() - started
-    assert run.returncode == exit_code and took <= limit, (arguments, took, run.stderr)
-    return run.stdout
+# No command may take more than two seconds.
+cartons = functools.partial(plant.cartons, limit=2)
 
 
 def timed(arguments, numbers=(), exit_code=0):
@@ -35,11 +31,9 @@ def timed(arguments, numbers=(), exit_code=0):
 def line_speed():
     """Returns how many numbers a new issuer gives each second, asked for one at a time."""
     started = time.monotonic()
-    issuer = subprocess.Popen(
-        COMMAND + ["issue", "acme"], stdin=subprocess.PIPE, stdout=subprocess.PIPE, bufsize=0
-    )
+    issuer = plant.start("issue acme")
     for _ in range(1000):
-        issuer.stdin.write(b"\n")
+        plant.send(issuer, [""])
         assert issuer.stdout.readline()
 
     issuer.stdin.close()

@@ -1,31 +1,15 @@
 #!/usr/bin/env python3
 """Has real docks load trucks with the same cartons at once, and kills some of them."""
-import os
 import random
-import subprocess
 import time
 
-COMMAND = [os.environ["PROGRAM"], "-d", "plant"]
+from plant import cartons, start
+
 TRUCKS = ["A", "B", "C", "D"]
-
-
-def cartons(arguments):
-    return subprocess.run(
-        COMMAND + arguments.split(), input="", stdout=subprocess.PIPE, text=True, check=True
-    ).stdout
 
 
 def manifest(truck):
     return {int(line) for line in cartons(f"manifest acme {truck}").splitlines()}
-
-
-def start(arguments, numbers):
-    dock = subprocess.Popen(
-        COMMAND + arguments.split(), stdin=subprocess.PIPE, stdout=subprocess.DEVNULL, text=True
-    )
-    dock.stdin.write("".join(f"{n}\n" for n in numbers))
-    dock.stdin.flush()
-    return dock
 
 
 random.seed(1)

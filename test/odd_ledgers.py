@@ -1,10 +1,10 @@
 #!/usr/bin/env python3
 """Checks that the whole report is each customer's own, whatever is wrong with their ledgers."""
 import itertools
-import os
 import shutil
-import subprocess
 from pathlib import Path
+
+from plant import run
 
 # Each puts something in the place of a ledger, which has been moved to `kept`.
 TROUBLES = {
@@ -17,26 +17,25 @@ TROUBLES = {
 }
 
 
-def cartons(arguments):
+def outcome(arguments):
     """Returns the exit code, the output and the program's own messages."""
-    command = [os.environ["PROGRAM"], "-d", "plant"] + arguments.split()
-    run = subprocess.run(command, capture_output=True, text=True)
-    messages = [line for line in run.stderr.splitlines() if line.startswith("cartons: ")]
-    return run.returncode, run.stdout, messages
+    ended = run(arguments)
+    messages = [line for line in ended.stderr.splitlines() if line.startswith("cartons: ")]
+    return ended.returncode, ended.stdout, messages
 
 
 CUSTOMERS = ["abc", "acme", "sol"]
 for first, last in itertools.product(TROUBLES, repeat=2):
     for name in CUSTOMERS:
-        assert cartons(f"customer {name} --allowance 1") == (0, "", [])
+        assert outcome(f"customer {name} --allowance 1") == (0, "", [])
 
     Path("plant/notes").write_text("This isn't a customer.")
     for name, trouble in [("abc", first), ("sol", last)]:
         ledger = Path("plant", name, "ledger")
         TROUBLES[trouble](ledger, ledger.rename(f"{name}.kept"))
 
-    codes, outputs, messages = zip(*(cartons(f"report {name}") for name in CUSTOMERS))
+    codes, outputs, messages = zip(*(outcome(f"report {name}") for name in CUSTOMERS))
     assert codes == (first != "none", 0, last != "none"), (first, last, codes)
-    whole = cartons("report")
+    whole = outcome("report")
     assert whole == (max(codes), "".join(outputs), sum(messages, [])), (first, last, whole)
     shutil.rmtree("plant")

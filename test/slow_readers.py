@@ -5,16 +5,11 @@ import signal
 import subprocess
 import time
 
-COMMAND = [os.environ["PROGRAM"], "-d", "plant"]
+from plant import cartons, start
+
 FIRST = 10**17
 CARTONS = 500_000  # With such long numbers, reading the ledger takes several bursts.
 BURST = 0.0001
-
-
-def cartons(arguments, stdin=""):
-    return subprocess.run(
-        COMMAND + arguments.split(), input=stdin, stdout=subprocess.PIPE, text=True, check=True
-    ).stdout
 
 
 def wait_for_save():
@@ -24,15 +19,8 @@ def wait_for_save():
         time.sleep(0.001)
 
 
-def start(arguments):
-    """Returns the command, suspended."""
-    reader = subprocess.Popen(
-        COMMAND + arguments.split(),
-        stdin=subprocess.DEVNULL,
-        stdout=subprocess.PIPE,
-        stderr=subprocess.PIPE,
-        text=True,
-    )
+def start_suspended(arguments):
+    reader = start(arguments, stdin=subprocess.DEVNULL, stderr=subprocess.PIPE)
     reader.send_signal(signal.SIGSTOP)
     return reader
 
@@ -41,8 +29,8 @@ cartons(f"customer acme --allowance {CARTONS + 1}")
 cartons(f"add acme {FIRST} {2 * FIRST}")
 first, *rest = cartons(f"issue acme -n {CARTONS + 1}").split()
 cartons("customer acme --allowance 1")
-cartons("scan acme --shipment T1", first)
-cartons("scan acme --shipment T2", "\n".join(rest))
+cartons("scan acme --shipment T1", [first])
+cartons("scan acme --shipment T2", rest)
 
 ANSWERS = {
     "report": f" {CARTONS + 1} shipped, ",
@@ -52,9 +40,8 @@ ANSWERS = {
     "scan acme --check": "0 scans\nnothing was recorded\n",
 }
 
-readers = [start(arguments) for arguments in ANSWERS]
-bulk = "issue acme -n 1000000000 --bulk"
-issuer = subprocess.Popen(COMMAND + bulk.split(), stdout=subprocess.DEVNULL)
+readers = [start_suspended(arguments) for arguments in ANSWERS]
+issuer = start("issue acme -n 1000000000 --bulk", stdout=subprocess.DEVNULL)
 try:
     while any(reader.poll() is None for reader in readers):
         wait_for_save()
