@@ -98,35 +98,39 @@ table Finding | heading: Str                                 | is_listed: Bool |
   ordinary    | "shipped"                                    | false           | false
   reserved    | "shipped from a block that's still reserved" | true            | false
   recovered   | "shipped from abandoned blocks"              | true            | false
-  taken       | "already on shipment"                        | true            | true
+  elsewhere   | "already on shipment"                        | true            | true
   known       | "scanned before"                             | true            | false
   repeated    | "repeated in this batch"                     | true            | true
-  unissued    | "never issued, and now withheld"             | true            | true
+  withheld    | "never issued, and now withheld"             | true            | true
   foreign     | "outside the customer's ranges"              | true            | true
 }
 
-fn examine(ledger: Ledger, number: Serial, is_repeat: Bool, is_taken: Bool) -> Finding {
+fn examine(ledger: Ledger, number: Serial, is_repeat: Bool, is_elsewhere: Bool) -> Finding {
   claim (result == :repeated) == (is_repeat and ledger.is_supplied(number))
-  claim (result == :taken) == (is_taken and not is_repeat and ledger.is_supplied(number))
-  claim if is_unissued(ledger, number) { result.needs_attention }
+  claim (result == :elsewhere) == (is_elsewhere and not is_repeat and ledger.is_supplied(number))
+  claim if ends_up_withheld(ledger, number) { result.needs_attention }
 
   if ledger.range_of(number) is none { return :foreign }
   if is_repeat { return :repeated }
-  if is_taken { return :taken }
-  if ledger.withheld.has(number) { return :unissued }
+  if is_elsewhere { return :elsewhere }
+
+  // An earlier scan found it untouched, and withheld it.
+  if ledger.withheld.has(number) { return :withheld }
   if ledger.has_scan(number) { return :known }
-  range = ledger.source_of(number) else return :unissued
+
+  // If no issuer has come to it, it's untouched now, and this scan is the one that withholds it.
+  range = ledger.source_of(number) else return :withheld
   if number >= range.settled { return :reserved }
   if range.abandoned.has(number) { :recovered } else { :ordinary }
 }
 
-// Whether a number was untouched at its first recorded scan, or still is.
-spec fn is_unissued(ledger: Ledger, n: Int) -> Bool {
+// Whether a number is withheld already, or is untouched, so that a scan would withhold it.
+spec fn ends_up_withheld(ledger: Ledger, n: Int) -> Bool {
   ledger.withheld.holds(n) or ledger.is_untouched(n)
 }
 
-pub spec fn has_unissued(scans: [Serial], ledger: Ledger) -> Bool {
-  any n in scans { is_unissued(ledger, n) }
+pub spec fn has_withheld(scans: [Serial], ledger: Ledger) -> Bool {
+  any n in scans { ends_up_withheld(ledger, n) }
 }
 
 // Whether one of the customer's numbers is among the scans twice.
@@ -135,7 +139,7 @@ pub spec fn has_repeat(scans: [Serial], ledger: Ledger) -> Bool {
 }
 
 // Whether one of the customer's numbers among the scans is on a shipment other than theirs.
-pub spec fn has_taken(scans: [Serial], ledger: Ledger, shipment: Id?) -> Bool {
+pub spec fn has_elsewhere(scans: [Serial], ledger: Ledger, shipment: Id?) -> Bool {
   shipment is some(id) and any n in scans {
     ledger.is_supplied(n) and ledger.shipments.is_elsewhere(id, n)
   }
@@ -146,11 +150,16 @@ pub data Summary { text: Text, needs_attention: Bool }
 // Compares a batch with the ledger as it was before the batch was recorded.
 pub fn Batch.summarize(self, ledger: Ledger, shipment: Id?) -> Summary {
   claim if has_repeat(@numbers, ledger) { result.needs_attention }
-  claim if has_taken(@numbers, ledger, shipment) { result.needs_attention }
-  claim if has_unissued(@numbers, ledger) { result.needs_attention }
+  claim if has_elsewhere(@numbers, ledger, shipment) { result.needs_attention }
+  claim if has_withheld(@numbers, ledger) { result.needs_attention }
 
   sorted = @numbers.sorted()
-  taken = if shipment is some(id) { ledger.shipments.elsewhere(id, sorted) } else { Set<Serial>() }
+  elsewhere = if shipment is some(id) {
+    ledger.shipments.elsewhere(id, sorted)
+  } else {
+    Set<Serial>()
+  }
+
   var found = Map<Finding, List<Serial>>()
   for at, number in sorted {
     invariant every i in 1..at {
@@ -158,17 +167,19 @@ pub fn Batch.summarize(self, ledger: Ledger, shipment: Id?) -> Summary {
     }
 
     invariant every n in sorted[..at] {
-      if taken.has(n) and ledger.is_supplied(n) { found.has(:taken) or found.has(:repeated) }
+      if elsewhere.has(n) and ledger.is_supplied(n) {
+        found.has(:elsewhere) or found.has(:repeated)
+      }
     }
 
     invariant every n in sorted[..at] {
-      if is_unissued(ledger, n) {
-        found.has(:unissued) or found.has(:foreign) or found.has(:repeated) or found.has(:taken)
+      if ends_up_withheld(ledger, n) {
+        found.has(:withheld) or found.has(:foreign) or found.has(:repeated) or found.has(:elsewhere)
       }
     }
 
     is_repeat = at > 0 and sorted[at - 1] == number
-    finding = examine(ledger, number, is_repeat, is_taken: taken.has(number))
+    finding = examine(ledger, number, is_repeat, is_elsewhere: elsewhere.has(number))
     found.get_or_insert(finding, []).push(number)
   }
 
@@ -180,8 +191,8 @@ pub fn Batch.summarize(self, ledger: Ledger, shipment: Id?) -> Summary {
     }
 
     scans = found.get(finding) else continue
-    if finding is :taken {
-      summary.text.add(list_taken(ledger.shipments, Set.of(scans)))
+    if finding is :elsewhere {
+      summary.text.add(list_elsewhere(ledger.shipments, Set.of(scans)))
     } else {
       details = if finding.is_listed { ": {as_spans(scans)}" } else { "" }
       summary.text.add("  {scans.size} {finding.heading}{details}\n")
@@ -199,12 +210,12 @@ pub fn Batch.summarize(self, ledger: Ledger, shipment: Id?) -> Summary {
 }
 
 // Gives a line to each shipment that has any of these numbers.
-fn list_taken(shipments: Shipments, taken: Set<Serial>) -> Text {
+fn list_elsewhere(shipments: Shipments, elsewhere: Set<Serial>) -> Text {
   var text = ""
   for shipment in shipments.all {
-    aboard = shipment.cartons.filter(number => taken.has(number))
+    aboard = shipment.cartons.filter(number => elsewhere.has(number))
     if aboard.is_empty() { continue }
-    text.add("  {aboard.size} {Finding.taken.heading} {shipment.id}: {as_spans(aboard)}\n")
+    text.add("  {aboard.size} {Finding.elsewhere.heading} {shipment.id}: {as_spans(aboard)}\n")
   }
 
   text

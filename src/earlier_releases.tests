@@ -39,7 +39,7 @@ const corrected_ledger = "83425214682d7a81e158a103284ad85dd6ac42666c42543100a306
   + "c09019f401186401186b81568160186b8156816082241fc090192c011864001864815681a202241fc09018671866"
   + "186d186c186481568160088f947de5"
 
-test "an earlier release's scan is flagged for good, if its ledger shows it was never issued"
+test "an earlier release's scan is withheld for good, if its ledger shows it was never issued"
     with scenarios {
   with_acme(() => {
     install(corrected_ledger)

@@ -97,7 +97,7 @@ pub type History {
     if @ledger.is_scanned(n) and share_block(@ledger, n, n) { @sent.has(n) }
   }
 
-  // A number that's flagged as never issued really wasn't, and never will be.
+  // A withheld number was never issued, and never will be.
   claim every n: Serial {
     if @ledger.withheld.holds(n) { @ledger.is_scanned(n) and not @sent.has(n) }
   }

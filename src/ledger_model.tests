@@ -19,7 +19,7 @@ data Model {
   ranges: List<Span> = [],
   printed: Set<Int> = Set(),
   scanned: Set<Int> = Set(),
-  unissued: Set<Int> = Set(),  // those that were untouched at their first scan
+  withheld: Set<Int> = Set(),  // those that were untouched at their first scan
   lost_blocks: List<List<Int>> = [],
 }
 
@@ -43,7 +43,7 @@ fn Model.next(self) -> Int? {
 fn scan(edit ledger: Ledger, edit model: Model, number: Number, is_held: Bool = false) {
   ledger.record_scans([number])
   if not model.supplies(number) { return }
-  if model.category(number) == :untouched and not is_held { model.unissued.add(number) }
+  if model.category(number) == :untouched and not is_held { model.withheld.add(number) }
   model.scanned.add(number)
 }
 
@@ -151,7 +151,7 @@ test "the report and the dock match a model of every number" (events: List<Event
       traced: Text? = report.trace_number(ledger, n) catch _ { none }
       expect traced == model.trace_number(n)
 
-      is_wrong = not model.supplies(n) or model.category(n) == :untouched or model.unissued.has(n)
+      is_wrong = not model.supplies(n) or model.category(n) == :untouched or model.withheld.has(n)
       expect needs_attention(ledger, n) == is_wrong
     }
   }

@@ -124,14 +124,14 @@ fn record_scans(store: Store, file: Path?, options: ScanOptions) -> u8 {
   claim if succeeds and result == 0 and options.shipment is some(typed) {
     last Store.decode returned ledger
       and last Batch.summarize(scans, _, _) returned _
-      and not dock.has_taken(scans.numbers, ledger, to_id(typed))
+      and not dock.has_elsewhere(scans.numbers, ledger, to_id(typed))
   }
 
   // Nor does one with a number that was untouched at its first recorded scan, even if this is it.
   claim if succeeds and result == 0 {
     last Store.decode returned ledger
       and last Batch.summarize(scans, _, _) returned _
-      and not dock.has_unissued(scans.numbers, ledger)
+      and not dock.has_withheld(scans.numbers, ledger)
   }
 
   // A check changes nothing, and a batch's scans and its loading share one save.

@@ -1,9 +1,11 @@
 // One range that a customer has supplied. It's used from the bottom up:
 //
 //     numbers.first      settled        next        numbers.end
-//          |     spent      |  reserved  |    fresh     |
+//          |     spent      |  reserved  |  not reached  |
 //
 // `settled` never goes down, which is why no number comes back. Dock scans don't move either mark.
+// A number that hasn't been reached needn't be untouched, since it may have been scanned, or used
+// in another range that had it. A reservation skips those.
 import bytes { Bytes }
 import ./numbers { Bound, Serial, Span, SpanSet, cover }
 
@@ -11,7 +13,9 @@ pub type Range {
   pub readonly numbers: Span,
   pub readonly settled: Bound,
   pub readonly next: Bound,
-  pub readonly abandoned: SpanSet,  // It has a span of its own for each crash.
+
+  // The numbers left in doubt, with a span of its own for each crash and each failed write.
+  pub readonly abandoned: SpanSet,
   pub readonly scanned: SpanSet,
 
   // A removed range is kept, since what has gone out of it must never go out again.
@@ -79,7 +83,7 @@ pub fn Range.touched(self) -> List<Span> {
   spans
 }
 
-// The first run of fresh numbers that aren't `touched`. It's empty if there's none.
+// The first run of numbers from `next` on that aren't `touched`. It's empty if there's none.
 pub fn Range.first_run(self, touched: SpanSet) -> Span {
   touched.first_gap(Span { first: @next, end: @numbers.end })
 }
@@ -100,7 +104,7 @@ pub fn Range.reserve(edit self, size: Int, touched: SpanSet) {
 }
 
 // Ends the reservation. Its numbers below `doubtful` were handed out, and those above it certainly
-// weren't, so they become fresh again.
+// weren't, so they can be reserved again.
 pub fn Range.settle(edit self, doubtful: Span) {
   proved require @settled <= doubtful.first, doubtful.end <= @next
   claim @settled == doubtful.end and @next == doubtful.end

@@ -169,8 +169,8 @@ pub fn Shipments.load(edit self, id: Id, numbers: [Serial]) {
 
   if not @all.any(shipment => shipment.id == id) { @all.push(Shipment(id)) }
   at = @find_open(id)
-  taken = @elsewhere(id, numbers)
-  @all[at].add(numbers.filter(number => not taken.has(number)))
+  elsewhere = @elsewhere(id, numbers)
+  @all[at].add(numbers.filter(number => not elsewhere.has(number)))
 }
 
 pub fn Shipments.unload(edit self, id: Id, numbers: [Serial]) -> Int {

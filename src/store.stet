@@ -83,7 +83,7 @@ pub fn Store.change<R: Copy + Equal, E>(self, apply: readonly fn(edit Ledger) ->
   // No command's save frees a spent number or forgets a scan, even by replacing the whole ledger.
   claim before encode(now) { last Store.decode returned was and now.follows(was) }
 
-  // Nor does one lose the flag of a number that was never issued, or scan one without flagging it.
+  // Nor does one stop withholding a number, or scan an untouched one without withholding it.
   claim before encode(now) {
     last Store.decode returned was and now.has_withheld_since(was)
   }

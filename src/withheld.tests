@@ -1,38 +1,39 @@
-// A label that was never issued needs attention each time that it's scanned.
+// A label that was never issued is withheld, and needs attention each time that it's scanned.
 import server/scenarios { CommandResult }
 import ./scenes { ask, cartons, issuer_in_mid_block, listing, load, manifest, with_acme }
 
-fn flagged(number: Int) -> CommandResult {
+fn withheld(number: Int) -> CommandResult {
   CommandResult { exit_code: 3, stdout: "1 scan\n  1 never issued, and now withheld: {number}\n" }
 }
 
-test "a label that was never issued is flagged again, and is still shipped and loaded"
+test "a label that was never issued is listed as withheld again, and is still shipped and loaded"
     with scenarios {
   with_acme(() => {
     _ = cartons("issue acme -n 5")
-    expect cartons("scan acme", "106") == flagged(106)
-    expect cartons("scan acme", "106") == flagged(106)
+    expect cartons("scan acme", "106") == withheld(106)
+    expect cartons("scan acme", "106") == withheld(106)
     expect cartons("scan acme --check", "106").stdout
-      == "{flagged(106).stdout}nothing was recorded\n"
-    expect load("T1", [106]) == flagged(106) and manifest("T1") == [106]
+      == "{withheld(106).stdout}nothing was recorded\n"
+    expect load("T1", [106]) == withheld(106) and manifest("T1") == [106]
     expect listing() == "issued 100-104, untouched 105, shipped 106, untouched 107-999"
   })
 }
 
-test "it stays flagged after the line has passed it, an unloading and a correction" with scenarios {
+test "it stays withheld after the line has passed it, an unloading and a correction"
+    with scenarios {
   with_acme(() => {
-    expect load("T1", [101]) == flagged(101)
+    expect load("T1", [101]) == withheld(101)
     expect cartons("issue acme -n 2").stdout == "100\n102\n"
-    expect load("T1", [101]) == flagged(101)
+    expect load("T1", [101]) == withheld(101)
 
     expect cartons("unload acme T1", "101").exit_code == 0
-    expect load("T2", [101]) == flagged(101)
+    expect load("T2", [101]) == withheld(101)
 
     for command in ["remove acme 100 999", "add acme 101 499", "issue acme -n 1"] {
       expect cartons(command).exit_code == 0
     }
 
-    expect load("T2", [101]) == flagged(101) and manifest("T2") == [101]
+    expect load("T2", [101]) == withheld(101) and manifest("T2") == [101]
   })
 }
 
@@ -49,7 +50,7 @@ test "a number that was held or abandoned at its first scan is only scanned befo
   })
 }
 
-test "a repeat, another truck and a removal still come before the flag" with scenarios {
+test "a repeat, another truck and a removal still come before being withheld" with scenarios {
   with_acme(() => {
     expect load("T1", [100, 101]).exit_code == 3 and load("T2", [102]).exit_code == 3
     expect cartons("remove acme 100 999").exit_code == 0

@@ -59,8 +59,8 @@ cartons add acme 900000 1999999
 test "$(cartons issue acme -n 2 | paste -sd,)" = "0,1000002"
 test "$(cartons trace acme 999999)" = "999999: shipped, on T2"
 
-# Half a million scattered labels that were never issued are flagged again after a correction.
-flags_all() {
+# Half a million scattered labels that were never issued are still withheld after a correction.
+withholds_all() {
   status=0
   cartons scan acme wrong > summary || status=$?
   test "$status" = 3
@@ -69,7 +69,7 @@ flags_all() {
 
 cartons add acme 2000000 2999999
 seq 2000000 2 2999999 | shuf > wrong
-flags_all
+withholds_all
 cartons remove acme 2000000 2999999
 cartons add acme 2000000 3999999
-flags_all
+withholds_all
