@@ -2,6 +2,7 @@
 // number.
 import ./accounting { Account, Category }
 import ./dock { Batch }
+import ./findings { Findings }
 import ./ledger { Ledger }
 import ./numbers { Serial, Span }
 import ./report
@@ -50,7 +51,7 @@ fn scan(edit ledger: Ledger, edit model: Model, number: Number, is_held: Bool = 
 fn needs_attention(ledger: Ledger, number: Int) -> Bool {
   var batch = Batch.new()
   batch.add_line("{number}")
-  batch.summarize(ledger, none).needs_attention
+  Findings(batch, ledger, none).needs_attention()
 }
 
 fn add(edit ledger: Ledger, edit model: Model, added: Span) {

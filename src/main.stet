@@ -4,6 +4,7 @@ import error
 import io
 import sockets
 import ./dock { Batch }
+import ./findings { Findings }
 import ./issuer
 import ./ledger { Allowance, Ledger }
 import ./numbers { Serial, Span }
@@ -116,22 +117,22 @@ fn record_scans(store: Store, file: Path?, options: ScanOptions) -> u8 {
   // A batch that has one of the customer's numbers twice never exits with 0.
   claim if succeeds and result == 0 {
     last Store.decode returned ledger
-      and last Batch.summarize(scans, _, _) returned _
-      and not dock.has_repeat(scans.numbers, ledger)
+      and last Findings.new(scans, _, _) returned _
+      and not findings.has_repeat(scans.numbers, ledger)
   }
 
   // Nor does one for a shipment, if it has a number that's on another.
   claim if succeeds and result == 0 and options.shipment is some(typed) {
     last Store.decode returned ledger
-      and last Batch.summarize(scans, _, _) returned _
-      and not dock.has_elsewhere(scans.numbers, ledger, to_id(typed))
+      and last Findings.new(scans, _, _) returned _
+      and not findings.has_elsewhere(scans.numbers, ledger, to_id(typed))
   }
 
   // Nor does one with a number that was untouched at its first recorded scan, even if this is it.
   claim if succeeds and result == 0 {
     last Store.decode returned ledger
-      and last Batch.summarize(scans, _, _) returned _
-      and not dock.has_withheld(scans.numbers, ledger)
+      and last Findings.new(scans, _, _) returned _
+      and not findings.has_withheld(scans.numbers, ledger)
   }
 
   // A check changes nothing, and a batch's scans and its loading share one save.
@@ -149,10 +150,10 @@ fn record_scans(store: Store, file: Path?, options: ScanOptions) -> u8 {
     store.change((edit ledger) => batch.record(edit ledger, shipment))
   }
 
-  summary = batch.summarize(before, shipment)
-  print(summary.text)
+  found = Findings(batch, before, shipment)
+  print(report.summary(found, before.shipments))
   if options.check { print("nothing was recorded\n") }
-  if summary.needs_attention { 3 } else { 0 }
+  if found.needs_attention() { 3 } else { 0 }
 }
 
 fn unload(store: Store, id: Id, file: Path?) {

@@ -1,6 +1,7 @@
-// Lays out a customer's report, and what's on its shipments.
+// Lays out a customer's report, a batch's summary, and what's on the shipments.
 import error
 import ./accounting { Account, Category, Piece }
+import ./findings { Findings }
 import ./ledger { Ledger }
 import ./numbers { Serial, Span, SpanSet }
 import ./shipments { Id, Shipments }
@@ -54,6 +55,28 @@ fn list_pieces(pieces: [Piece]) -> Text {
   text
 }
 
+pub fn summary(found: Findings, shipments: Shipments) -> Text {
+  var text = "{counted(found.scan_count, "scan")}\n"
+  for group in found.groups(shipments) {
+    text.add("  {group.scans.size} {group.finding.heading}")
+    if group.holder is some(id) { text.add(" {id}") }
+    if group.finding.is_listed { text.add(": {as_spans(group.scans)}") }
+    text.add("\n")
+  }
+
+  if not found.unreadable_lines.is_empty() {
+    text.add("lines that aren't a number: {as_spans(found.unreadable_lines)}\n")
+  }
+
+  text
+}
+
+fn as_spans(values: [Serial]) -> Text {
+  var set = SpanSet.new()
+  set.add_all(values)
+  set.spans.map(span => span.label()).join(", ")
+}
+
 pub fn list_shipments(shipments: Shipments) -> Text {
   var text = ""
   for shipment in shipments.all {
@@ -84,6 +107,6 @@ pub fn trace_number(ledger: Ledger, number: Serial) -> Text {
 }
 
 // `with_noun` would put commas in the count.
-pub fn counted(count: Int, noun: Str) -> Text {
+fn counted(count: Int, noun: Str) -> Text {
   if count == 1 { "1 {noun}" } else { "{count} {noun}s" }
 }
