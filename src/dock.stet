@@ -4,15 +4,19 @@ import ./ledger { Ledger }
 import ./numbers { Serial }
 import ./shipments { Id, Shipment }
 
+// Where a line is in the input. The first is 1, and blank lines count too.
+pub type Position = Size
+
+// The numbers have a list of their own, since the ledger takes them that way, and copying a million
+// of them out of records slows a batch down.
 pub type Batch {
   pub readonly numbers: List<Serial> = [],
-  number_lines: List<Serial> = [],  // the line that each of those is on
-  pub readonly unreadable_lines: List<Serial> = [],
-  first_unreadable: Line? = none,
+  number_positions: List<Position> = [],
+  pub readonly unreadable_positions: List<Position> = [],
+  first_unreadable: Text = "",  // A refused unloading quotes only its first wrong line.
   line_count: Size = 0,
 }
-
-data Line { position: Serial, text: Text }
+  claim @number_positions.size == @numbers.size
 
 pub fn Batch.new() -> Batch { Batch {} }
 
@@ -20,17 +24,12 @@ pub fn Batch.add_line(edit self, line: [u8]) {
   @line_count += 1
   digits = line.trim()
   if digits.is_empty() { return }
-  match parse_serial(digits) {
-    some(number) => {
-      @numbers.push(number)
-      @number_lines.push(@line_count)
-    }
-    none => {
-      @unreadable_lines.push(@line_count)
-      if @first_unreadable is none {
-        @first_unreadable = Line { position: @line_count, text: digits.utf8_lossy() }
-      }
-    }
+  if parse_serial(digits) is some(number) {
+    @numbers.push(number)
+    @number_positions.push(@line_count)
+  } else {
+    if @unreadable_positions.is_empty() { @first_unreadable = digits.utf8_lossy() }
+    @unreadable_positions.push(@line_count)
   }
 }
 
@@ -67,14 +66,18 @@ pub fn Batch.record(self, edit ledger: Ledger, shipment: Id?) -> Ledger {
 // Refuses the batch if a line that isn't blank is not a number on this shipment.
 fn Batch.check_aboard(self, shipment: Shipment) {
   aboard = Set.of(shipment.cartons)
-  var wrong = List<Line>()
-  if @first_unreadable is some(line) { wrong.push(line) }
-  if @numbers.find_where(number => not aboard.has(number)) is some(at) {
-    wrong.push(Line { position: @number_lines[at], text: "{@numbers[at]}" })
+  unreadable = @unreadable_positions.first()
+  for at, number in @numbers {
+    position = @number_positions[at]
+    if unreadable is some(earlier) and earlier < position { break }
+    if not aboard.has(number) { fail not_aboard(shipment.id, position, "{number}") }
   }
 
-  first = wrong.min_by(line => line.position) else return
-  fail error.other("line {first.position} isn't a number on shipment {shipment.id}: {first.text}")
+  if unreadable is some(position) { fail not_aboard(shipment.id, position, @first_unreadable) }
+}
+
+fn not_aboard(id: Id, position: Position, line: Str) -> error.Error {
+  error.other("line {position} isn't a number on shipment {id}: {line}")
 }
 
 // Takes all of the batch off a shipment, or none of it. Returns how many cartons came off.

@@ -1,5 +1,5 @@
 // Says what's new or wrong in a batch of dock scans, and whether that needs anyone's attention.
-import ./dock { Batch }
+import ./dock { Batch, Position }
 import ./ledger { Ledger }
 import ./numbers { Serial }
 import ./shipments { Id, Shipments }
@@ -20,7 +20,7 @@ pub type Findings {
   pub readonly scan_count: Size,
   // Each list is in order, and a finding with no scans has none.
   scans: Map<Finding, List<Serial>>,
-  pub readonly unreadable_lines: List<Serial>,
+  pub readonly unreadable_positions: List<Position>,
 }
 
 // Compares a batch with the ledger as it was before the batch was recorded.
@@ -59,7 +59,7 @@ pub fn Findings.new(batch: Batch, ledger: Ledger, shipment: Id?) -> Findings {
     scans.get_or_insert(finding, []).push(number)
   }
 
-  Findings { scan_count: sorted.size, scans, unreadable_lines: batch.unreadable_lines }
+  Findings { scan_count: sorted.size, scans, unreadable_positions: batch.unreadable_positions }
 }
 
 fn examine(ledger: Ledger, number: Serial, is_repeat: Bool, is_elsewhere: Bool) -> Finding {
@@ -82,7 +82,7 @@ fn examine(ledger: Ledger, number: Serial, is_repeat: Bool, is_elsewhere: Bool) 
 }
 
 pub fn Findings.needs_attention(self) -> Bool {
-  not @unreadable_lines.is_empty()
+  not @unreadable_positions.is_empty()
     or Finding.all.any(finding => finding.needs_attention and @scans.has(finding))
 }
 

@@ -64,16 +64,16 @@ pub fn summary(found: Findings, shipments: Shipments) -> Text {
     text.add("\n")
   }
 
-  if not found.unreadable_lines.is_empty() {
-    text.add("lines that aren't a number: {as_spans(found.unreadable_lines)}\n")
+  if not found.unreadable_positions.is_empty() {
+    text.add("lines that aren't a number: {as_spans(found.unreadable_positions)}\n")
   }
 
   text
 }
 
-fn as_spans(values: [Serial]) -> Text {
-  var set = SpanSet.new()
-  set.add_all(values)
+// Writes carton numbers or lines' positions as in "2-3, 7".
+fn as_spans(values: [Int]) -> Text {
+  set = SpanSet.of(values.map(value => Span { first: value, end: value + 1 }))
   set.spans.map(span => span.label()).join(", ")
 }
 
