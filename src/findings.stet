@@ -67,7 +67,7 @@ fn examine(ledger: Ledger, number: Serial, is_repeat: Bool, is_elsewhere: Bool) 
   claim (result == :elsewhere) == (is_elsewhere and not is_repeat and ledger.is_supplied(number))
   claim if ends_up_withheld(ledger, number) { result.needs_attention }
 
-  if ledger.range_of(number) is none { return :foreign }
+  if not ledger.supplies(number) { return :foreign }
   if is_repeat { return :repeated }
   if is_elsewhere { return :elsewhere }
 

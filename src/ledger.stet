@@ -64,16 +64,7 @@ pub type Ledger {
   claim every method { @has_withheld_since(old self) }
 
   // Nothing makes a spent number usable again, or forgets a scan.
-  claim every method {
-    every n: Serial {
-      if (old self).is_spent(n) { @is_spent(n) }
-    }
-  }
-  claim every method {
-    every n: Serial {
-      if (old self).is_scanned(n) { @is_scanned(n) }
-    }
-  }
+  claim every method { @follows(old self) }
 
   // Only the dock's commands for shipments change them, and never against the rules.
   claim every method except [load, unload, close] { @shipments == old @shipments }
@@ -299,8 +290,10 @@ pub fn Ledger.set_allowance(edit self, allowance: Allowance) {
   @allowance = allowance
 }
 
-pub fn Ledger.range_of(self, number: Serial) -> read Range? {
-  @ranges.first_where(range => range.supplies(number))
+pub fn Ledger.supplies(self, number: Serial) -> Bool {
+  claim result == @is_supplied(number)
+
+  @ranges.any(range => range.supplies(number))
 }
 
 // The range that first spent or reserved a number, which may have been removed since.
@@ -557,9 +550,7 @@ pub fn Ledger.record_scans(edit self, scans: [Serial]) {
   }
 
   touched = @touched()
-  @withheld.add_all(
-    scans.filter(number => not touched.has(number) and @range_of(number) is not none)
-  )
+  @withheld.add_all(scans.filter(number => not touched.has(number) and @supplies(number)))
   for edit range in @ranges { range.record_scans(scans) }
 }
 
@@ -578,7 +569,7 @@ pub fn Ledger.load(edit self, id: Id, numbers: [Serial]) {
   }
 
   var scanned = numbers.sorted()  // A large batch is looked up much faster in order.
-  scanned.retain(number => @range_of(number) is not none and @has_scan(number))
+  scanned.retain(number => @supplies(number) and @has_scan(number))
   @shipments.load(id, scanned)
 }
 

@@ -95,7 +95,7 @@ pub fn manifest(shipments: Shipments, id: Id) -> Text {
 
 pub fn trace_number(ledger: Ledger, number: Serial) -> Text {
   category = Account(ledger).category_at(number)
-  is_outside = ledger.range_of(number) is none
+  is_outside = not ledger.supplies(number)
   if is_outside and category is :untouched {
     fail error.other("{number} is outside the customer's ranges")
   }
