@@ -9,7 +9,7 @@ import ./issuer
 import ./ledger { Allowance, Ledger }
 import ./numbers { Serial, Span }
 import ./report
-import ./shipments { Id, Shipments, TypedId, to_id }
+import ./shipments { Id, TypedId, to_id }
 import ./store { Customer, Store }
 
 // There's no other way to write a ledger.
@@ -101,47 +101,41 @@ fn issue(store: Store, options: IssueOptions) {
   if received is some(signal) { Signals.exit_with_signal(signal) }
 }
 
-// The input may be a hand scanner, so `check` can refuse before any carton has been scanned. That
-// takes no lock, and the ledger may have changed by the time that the input ends.
-fn read_batch<E>(store: Store, file: Path?, check: fn(Shipments) fails E) -> Batch {
-  input = io.reader_or_stdin(file)
-  check(store.load().shipments)
-
+// The input may be a hand scanner, so callers first refuse what they can, before any carton has
+// been scanned. That takes no lock, and the ledger may have changed by the time that this returns.
+fn read_batch(take input: io.Reader) -> Batch {
   var batch = Batch.new()
   input.each_line(line => batch.add_line(line))
   batch
 }
 
+// Refuses an unknown customer, a damaged ledger or a closed shipment.
+fn check_can_scan(store: Store, shipment: Id?) {
+  ledger = store.load()
+  if shipment is some(id) { ledger.shipments.check_not_closed(id) }
+}
+
 // The summary is made after the save, so that a running issuer doesn't have to wait for it.
-fn record_scans(store: Store, file: Path?, options: ScanOptions) -> u8 {
-  // A batch that has one of the customer's numbers twice never exits with 0.
+fn scan(store: Store, file: Path?, options: ScanOptions) -> u8 {
+  // A batch never exits with 0 if it has one of the customer's numbers twice, one that's withheld
+  // by this scan or an earlier one, or one that's on a shipment other than its own.
   claim if succeeds and result == 0 {
     last Store.decode returned ledger
       and last Findings.new(scans, _, _) returned _
       and not findings.has_repeat(scans.numbers, ledger)
-  }
-
-  // Nor does one for a shipment, if it has a number that's on another.
-  claim if succeeds and result == 0 and options.shipment is some(typed) {
-    last Store.decode returned ledger
-      and last Findings.new(scans, _, _) returned _
-      and not findings.has_elsewhere(scans.numbers, ledger, to_id(typed))
-  }
-
-  // Nor does one with a number that was untouched at its first recorded scan, even if this is it.
-  claim if succeeds and result == 0 {
-    last Store.decode returned ledger
-      and last Findings.new(scans, _, _) returned _
       and not findings.has_withheld(scans.numbers, ledger)
+      and if options.shipment is some(typed) {
+        not findings.has_elsewhere(scans.numbers, ledger, to_id(typed))
+      }
   }
 
   // A check changes nothing, and a batch's scans and its loading share one save.
   claim Store.change.calls.size <= if options.check { 0 } else { 1 }
 
   shipment = options.shipment.map(typed => to_id(typed))
-  batch = read_batch(store, file, trucks => {
-    if shipment is some(id) { trucks.check_not_closed(id) }
-  })
+  input = io.reader_or_stdin(file)
+  check_can_scan(store, shipment)
+  batch = read_batch(input)
 
   before = if options.check {
     var unsaved = store.load()
@@ -159,7 +153,9 @@ fn record_scans(store: Store, file: Path?, options: ScanOptions) -> u8 {
 fn unload(store: Store, id: Id, file: Path?) {
   claim Store.change.calls.size <= 1
 
-  batch = read_batch(store, file, trucks => { _ = trucks.find_open(id) })
+  input = io.reader_or_stdin(file)
+  store.load().shipments.check_open(id)
+  batch = read_batch(input)
   count = store.change((edit ledger) => batch.unload(edit ledger, id))
   print("{count} unloaded\n")
 }
@@ -187,7 +183,7 @@ fn run(data: Path, command: Command) -> u8 {
     :add(name, first, last) => add_range(Store(data, name), first, last)
     :remove(name, first, last) => remove_range(Store(data, name), first, last)
     :issue(name, options) => issue(Store(data, name), options)
-    :scan(name, file, options) => return record_scans(Store(data, name), file?.path(), options)
+    :scan(name, file, options) => return scan(Store(data, name), file?.path(), options)
     :unload(name, id, file) => unload(Store(data, name), to_id(id), file?.path())
     :close(name, id) => Store(data, name).change((edit ledger) => ledger.close(to_id(id)))
     :shipments(name) => print(report.list_shipments(Store(data, name).load().shipments))

@@ -123,9 +123,13 @@ pub fn Shipments.find(self, id: Id) -> Size {
 }
 
 pub fn Shipments.find_open(self, id: Id) -> Size {
-  at = @find(id)
-  if @all[at].is_closed { fail Refusal.closed(id) }
-  at
+  @check_open(id)
+  @find(id)
+}
+
+// Refuses a shipment that's unknown or closed.
+pub fn Shipments.check_open(self, id: Id) {
+  if @all[@find(id)].is_closed { fail Refusal.closed(id) }
 }
 
 // An unknown shipment passes, since its first batch creates it.
