@@ -160,7 +160,11 @@ fn unload(store: Store, id: Id, file: Path?) {
   print("{count} unloaded\n")
 }
 
-fn print(text: Str) { io.with_stdout(add => add(text)) }
+fn close(store: Store, id: Id) { store.change((edit ledger) => ledger.close(id)) }
+
+fn print_shipments(store: Store) { print(report.list_shipments(store.load().shipments)) }
+fn print_manifest(store: Store, id: Id) { print(report.manifest(store.load().shipments, id)) }
+fn print_trace(store: Store, number: Serial) { print(report.trace_number(store.load(), number)) }
 
 // A ledger that can't be read doesn't keep the others out of the report.
 fn print_reports(stores: [Store], options: ReportOptions) -> u8 {
@@ -177,20 +181,37 @@ fn print_reports(stores: [Store], options: ReportOptions) -> u8 {
   exit_code
 }
 
+fn print(text: Str) { io.with_stdout(add => add(text)) }
+
 fn run(data: Path, command: Command) -> u8 {
-  match command {
-    :customer(name, terms) => set_terms(Store(data, name), terms)
-    :add(name, first, last) => add_range(Store(data, name), first, last)
-    :remove(name, first, last) => remove_range(Store(data, name), first, last)
-    :issue(name, options) => issue(Store(data, name), options)
-    :scan(name, file, options) => return scan(Store(data, name), file?.path(), options)
-    :unload(name, id, file) => unload(Store(data, name), to_id(id), file?.path())
-    :close(name, id) => Store(data, name).change((edit ledger) => ledger.close(to_id(id)))
-    :shipments(name) => print(report.list_shipments(Store(data, name).load().shipments))
-    :manifest(name, id) => print(report.manifest(Store(data, name).load().shipments, to_id(id)))
-    :trace(name, number) => print(report.trace_number(Store(data, name).load(), number))
-    :report(some(name), options) => return print_reports([Store(data, name)], options)
+  // Only the whole report is about more than one customer.
+  store = match command {
     :report(none, options) => return print_reports(Store.list(data), options)
+    :customer(name, _)
+      | :add(name, _, _)
+      | :remove(name, _, _)
+      | :issue(name, _)
+      | :scan(name, _, _)
+      | :unload(name, _, _)
+      | :close(name, _)
+      | :shipments(name)
+      | :manifest(name, _)
+      | :trace(name, _)
+      | :report(some(name), _) => Store(data, name)
+  }
+
+  match command {
+    :customer(_, terms) => set_terms(store, terms)
+    :add(_, first, last) => add_range(store, first, last)
+    :remove(_, first, last) => remove_range(store, first, last)
+    :issue(_, options) => issue(store, options)
+    :scan(_, file, options) => return scan(store, file?.path(), options)
+    :unload(_, id, file) => unload(store, to_id(id), file?.path())
+    :close(_, id) => close(store, to_id(id))
+    :shipments(_) => print_shipments(store)
+    :manifest(_, id) => print_manifest(store, to_id(id))
+    :trace(_, number) => print_trace(store, number)
+    :report(_, options) => return print_reports([store], options)
   }
 
   0
