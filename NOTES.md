@@ -25,58 +25,68 @@
     were.
 
 ## Other rules
+
+### Customers and ranges
+- A customer's name has only the letters a to z, digits and hyphens.
 - Numbers are unique for each customer, so two customers may supply the same ones.
 - A number has up to 18 digits. Leading zeros are accepted and not printed, so padding, prefixes and
   check digits are the label printer's job.
-- A customer's name has only the letters a to z, digits and hyphens.
-- A customer's ranges can't overlap, and are used in the order they were added.
-- A range may be removed however much of it has been used. If a later range has its numbers, each keeps
-  its category, and only the untouched ones go out.
-- Shipped numbers that a removal leaves outside the ranges stay on their shipments, and can be unloaded.
-- A block that's held outside the ranges counts as it would in one, but the report has no line to say
-  that it's held.
-- If an issuer's block is in a removed range, it gives back the rest at its next request, even if those
-  numbers have been added again. If no other range has a number then, it has run out.
+- An allowance is at least 1, and can't be lowered below the size of a block that's still reserved.
+- A customer's ranges can't overlap, and are used in the order they were added, even a corrected one.
+- A range may be removed however much of it has been used. Its numbers are then outside the ranges, but
+  shipped ones stay on their shipments, and can be unloaded.
+
+### The issuer
 - A customer has one issuer at a time. A second waits a second, and is then refused.
-- An issuer that runs out of numbers exits with 1.
+- A block is sized so that saving takes about 1% of the time, and has at least one number. Beyond that,
+  it's never more than the allowance, even with `--bulk`, a twentieth of the untouched numbers, twice the
+  last block, or what's left of the count after `-n`.
+- The issuer gives back the rest of its block at the end of its input, at SIGINT, SIGTERM or SIGHUP, and
+  after ten idle seconds. It also does at its next request if the block's range has been removed, even
+  if those numbers have been added again.
+- `issue -n 0` only abandons a dead issuer's block.
 - `issue -n K` is held to the allowance as it is when the run starts. A refusal changes nothing, so
   it leaves a dead issuer's block reserved. Lowering the allowance later only limits the run's blocks.
-- An allowance of 0 is refused, since a crash can always cost a number.
-- The allowance can't be lowered below the size of a block that's still reserved.
 - A number whose write fails is doubtful, and the issuer stops. On a full disk its first digits may
   have been written, so a last line with no newline is no carton's number.
-- A batch of scans is saved when its input ends, so one that's interrupted records nothing.
-- A number that an earlier batch had is listed as "scanned before", but isn't an error, since a file
-  may be recorded twice. With `--shipment`, one that's on another shipment, open or closed, is listed
-  as "already on shipment" instead. Those lines come oldest shipment first, above "scanned before".
-- A number that was untouched at its first recorded scan is listed as "never issued, and now withheld"
-  in place of "scanned before", for good. One that was in a reserved or abandoned block then never
-  is, even once the issuer has skipped it.
-- Only a batch's first scan of one of the customer's numbers is classed by the ledger. Each further
-  one counts as "repeated in this batch", and the batch is still recorded.
-- Every scan outside the customer's ranges is counted as outside, and only there. It's then dropped,
-  so if a range with that number is added later, it has the category that it had before that scan.
-- A scan or a removal that's recorded while that very number is being written doesn't stop it.
-- A scan can't be undone. One of an untouched number counts as shipped, and that number is skipped.
-- A scan inside a reserved or abandoned block is taken to be of a label that its issuer handed out,
-  so even a misread one vouches for the numbers below it in that block. One from before the block was
-  reserved vouches for nothing, so no block is reserved around it. Nor does one that the issuer finds
-  ahead of it at its next request, since it then takes a new block.
 - A running issuer stops if the ledger has lost its reservation, its place while it was idle, or any
   range, removal, spent number or scan that the issuer has read there.
+
+### Scans
+- A batch is saved when its input ends, so one that's interrupted records nothing.
+- `scan` and `unload` refuse an unknown customer, a damaged ledger or a closed shipment without waiting
+  for input, and so does `unload` an unknown shipment. One that's closed while they wait is refused at
+  the end. A closed shipment refuses even an empty batch.
+- A number that an earlier batch had is listed as "scanned before", which isn't an error, since a file
+  may be recorded twice. A withheld one is listed as withheld instead. With `--shipment`, one that's on
+  another shipment, open or closed, is listed as "already on shipment" in place of either. Those lines
+  come oldest shipment first, above "scanned before".
+- A number that's first scanned in an abandoned block is never withheld, as in a held one.
+- Only a batch's first scan of one of the customer's numbers is classed by the ledger. Each further
+  one counts as "repeated in this batch".
+- Every scan outside the customer's ranges is counted as outside, and only there. It's then dropped,
+  so if a range with that number is added later, it has the category that it had before that scan.
+- A scan inside a reserved or abandoned block is taken to be of a label that its issuer handed out,
+  so even a misread one vouches for the numbers below it in that block. One from before the block was
+  reserved vouches for nothing, since a block stops below it. Nor does one that the issuer finds ahead
+  of it at its next request, since it then takes a new block.
+- `scan --check` answers for the ledger as it is when its input ends, and holds no number for the load
+  that follows. It doesn't try the disk, so it can't foresee a save that fails.
+
+### Shipments
+- An ID has 1 to 40 ASCII letters, digits and hyphens, and doesn't begin with a hyphen. Case doesn't
+  matter.
+- A shipment belongs to one customer, so two customers may use the same ID. It can't be renamed or
+  removed.
+- Its first batch creates it even if that's empty, or none of its numbers join.
+- `unload` counts each number once. It's refused if a line that isn't blank is not a number on that
+  shipment, and gives the first such line's position, counting blank ones, and what it has.
+
+### Reports and lookups
 - However slowly a command runs, it answers from one saved state of a customer's ledger, and never fails
   because another has saved meanwhile.
 - Counts never have commas.
-- A shipment belongs to one customer, so two customers may use the same ID. It can't be renamed,
-  removed or opened again.
-- A shipment's first batch creates it, even if that's empty or none of its numbers join.
-- Every number of a batch that's in the customer's ranges and on no other shipment joins, even one
-  that was never issued, or was scanned before.
-- A batch for a closed shipment is refused even if it's empty, and its scans aren't recorded.
-- A damaged ledger is refused before `scan` or `unload` waits for input, as an unknown customer is.
-- `unload` counts each number once. It's refused as a whole if a line that isn't blank is not a number
-  on that shipment, and gives the first such line's position, counting blank ones, and what it has.
-- `scan --check` answers for the ledger as it is when its input ends, and holds no number for the load
-  that follows. It doesn't try the disk, so it can't foresee a save that fails.
-- `trace` refuses an untouched number outside the ranges. What isn't a number of up to 18 digits is a
-  wrong command line.
+- A removed range leaves the report. `--numbers` lists the used numbers outside the ranges too, but no
+  line says that a block is held there.
+- `trace` answers for a used number outside the ranges, as in `1001: shipped, on T1, outside the ranges`,
+  and refuses an untouched one. What isn't a number of up to 18 digits is a wrong command line.
